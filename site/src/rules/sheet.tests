@@ -1,13 +1,10 @@
 import ./office_time { hour }
+import ./samples { press }
 
 // It slides 1,200 to the right and 600 down in six hours, and starts an hour into that.
 const slip = Sheet {
   layout: :left_slip,
   track: Track { start: Point { x: 100, y: 200 }, end: Point { x: 1300, y: 800 }, lead: hour },
-}
-
-fn press(hours: Int, x: Int, y: Int) -> Press {
-  Press { time: hours * hour, point: Point { x, y } }
 }
 
 test "a sheet slides to the end of its track and comes back" {

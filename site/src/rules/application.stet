@@ -1,0 +1,114 @@
+// One attempt at some paperwork: the permits that are held, and the record of every press.
+import ./layout { Field }
+import ./office_time { minute }
+import ./paperwork { Paperwork }
+import ./permit { Mark, Permit, marks_of, permits_after }
+import ./sheet { Press }
+
+// The stamp goes back to its pad after a press, so a double click doesn't cost twice the ink.
+pub const reinking_time = 30 * minute
+
+pub type Status = open | granted | out_of_ink
+
+// `before` and `marks` have an item for each form.
+pub data Entry { press: Press, before: List<Permit>, marks: List<Mark?> }
+
+pub type Application {
+  pub readonly paperwork: Paperwork,
+  pub readonly permits: List<Permit>,
+  pub readonly entries: List<Entry>,
+}
+  claim @permits.size == @paperwork.forms.size
+  claim @entries.size <= @paperwork.ink
+  // The record has every sheet marked where it lay, for every press there has been.
+  claim every entry in @entries {
+    entry.marks.size == @permits.size and every index, form in @paperwork.forms {
+      entry.marks[index]?.spot == form.sheet.mark(entry.press)
+    }
+  }
+
+pub fn Application.new(take paperwork: Paperwork) -> Application {
+  claim result.entries.is_empty() and every permit in result.permits { permit == :unissued }
+
+  permits = List.filled(paperwork.forms.size, Permit.unissued)
+  Application { paperwork, permits, entries: [] }
+}
+
+pub fn Application.ink_left(self) -> Size { @paperwork.ink - @entries.size }
+
+pub fn Application.status(self) -> Status {
+  if @permits[@paperwork.goal()] is :issued(_) { return :granted }
+  if @ink_left() == 0 { :out_of_ink } else { :open }
+}
+
+pub fn Application.can_press(self, time: Int) -> Bool {
+  is_inked = if @entries.last() is some(last) {
+    time >= last.press.time + reinking_time
+  } else {
+    true
+  }
+
+  @status() == :open and is_inked
+}
+
+// Brings the stamp down. Returns false, and does nothing, if it can't be pressed at that time.
+pub fn Application.stamp(edit self, press: Press) -> Bool {
+  claim result == old @can_press(press.time)
+  claim if not result { identical(self, old self) }
+  claim @paperwork == old @paperwork
+  claim if result {
+    @entries.size == old @entries.size + 1 and @entries.last()?.press == press
+  }
+
+  // The rule: each permit is issued afresh, canceled or left alone, by the boxes that were hit.
+  claim if result {
+    every index, form in @paperwork.forms {
+      @permits[index]
+        == if is_canceling(@paperwork, press) {
+          if old @permits[index].is_valid(press.time) {
+            Permit.canceled
+          } else {
+            old @permits[index]
+          }
+        } else if earns(old self, index, press) {
+          Permit.issued(press.time + form.lifetime)
+        } else {
+          old @permits[index]
+        }
+    }
+  }
+
+  // The harm: nobody comes by a permit unless every prerequisite was valid before the press.
+  claim every index, form in @paperwork.forms {
+    if @permits[index].is_valid(press.time) and not old @permits[index].is_valid(press.time) {
+      every need in form.needs { old @permits[need] is :issued(until) and press.time < until }
+    }
+  }
+
+  // Nor does anybody lose one without hitting a box that cancels everything.
+  claim every index, permit in old @permits {
+    if permit.is_valid(press.time) and not is_canceling(@paperwork, press) {
+      @permits[index].is_valid(press.time)
+    }
+  }
+
+  if not @can_press(press.time) { return false }
+  marks = marks_of(@paperwork, @permits, press)
+  after = permits_after(@paperwork.forms, @permits, marks, press.time)
+  @entries.push(Entry { press, before: replace(edit @permits, after), marks })
+  true
+}
+
+spec fn is_canceling(paperwork: Paperwork, press: Press) -> Bool {
+  any form in paperwork.forms { form.sheet.box_at(:cancel, press.time).has(press.point) }
+}
+
+// The press is in the form's approval box while all its prerequisites are valid, or in its renewal
+// box while its own permit is.
+spec fn earns(before: Application, index: Int, press: Press) -> Bool {
+  form = before.paperwork.forms[index]
+  is_ready = every need in form.needs { before.permits[need].is_valid(press.time) }
+  is_held = before.permits[index].is_valid(press.time)
+  (form.sheet.box_at(:approve, press.time).has(press.point) and is_ready)
+    or (form.sheet.box_at(:renew, press.time).has(press.point) and is_held)
+}
