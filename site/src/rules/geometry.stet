@@ -36,6 +36,26 @@ pub fn Rect.moved(self, by: Point) -> Rect {
   Rect { left: @left + by.x, top: @top + by.y, right: @right + by.x, bottom: @bottom + by.y }
 }
 
+// A negative margin shrinks it, and may leave it with no points at all.
+pub fn Rect.grown(self, margin: Int) -> Rect {
+  Rect {
+    left: @left - margin,
+    top: @top - margin,
+    right: @right + margin,
+    bottom: @bottom + margin,
+  }
+}
+
+// The smallest rectangle round both.
+pub fn Rect.joined(self, other: Rect) -> Rect {
+  Rect {
+    left: min(@left, other.left),
+    top: min(@top, other.top),
+    right: max(@right, other.right),
+    bottom: max(@bottom, other.bottom),
+  }
+}
+
 // The part that two rectangles share, if there is one.
 pub fn Rect.overlap(self, other: Rect) -> Rect? {
   claim every point: Point {

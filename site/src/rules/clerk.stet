@@ -1,0 +1,123 @@
+// The clerk searches for a short sequence of presses that a person could follow. It keeps only the
+// most promising lines after each press, so it can miss a way that exists.
+import ./application { Application }
+import ./chances { Chance, Target, chances, leeway }
+import ./office_time { cycle, minute }
+import ./paperwork { Form }
+import ./permit { Permit, are_valid }
+import ./sheet { Press }
+
+// The time that a person is given to move the stamp from one press to the next.
+pub const reaching_time = 90 * minute
+
+const lines_kept = 64
+
+// Some presses, the time of the last, and the permits that they're sure to leave. A line with a
+// lower rank is more promising.
+data Line { presses: List<Press>, time: Int, permits: List<Permit>, rank: (Int, Int, Int) }
+
+// Presses that finish the application from `now`, with the ink that it has left.
+pub fn find_plan(application: Application, now: Int) -> List<Press>? {
+  forms = application.paperwork.forms
+  options = chances(application.paperwork)
+  var lines: List<Line> = [line_of(forms, [], now, application.permits)]
+  for ink_after in reverse 0..application.ink_left() {
+    lines = extend(forms, lines, options, ink_after)
+    finished = lines.filter(line => line.permits[forms.size - 1] is :issued(_))
+    if finished.min_by(line => line.time) is some(line) { return line.presses }
+  }
+
+  none
+}
+
+// The best lines that are one press longer, and that the ink left after it could still finish.
+fn extend(forms: [Form], lines: [Line], options: [Chance], ink_after: Int) -> List<Line> {
+  // Of the lines that hold the same permits at the same hour, only the best is worth keeping.
+  var best = Map<(Int, List<Bool>), Line>()
+  for line in lines {
+    for chance in options {
+      next = follow(forms, line, chance) else continue
+      if next.rank.0 > ink_after { continue }
+      key = (chance.time, next.permits.map(permit => permit.is_valid(next.time)))
+      if best.get(key) is some(rival) and (rival.rank, rival.time) <= (next.rank, next.time) {
+        continue
+      }
+
+      best[key] = next
+    }
+  }
+
+  var kept = best.values().sorted_by(line => (line.rank, line.time))
+  kept.truncate(lines_kept)
+  kept
+}
+
+// Takes a chance when it next comes round, if all its targets would count. The press might be late
+// for the permits that it needs and early for those that it gives, so this assumes both.
+fn follow(forms: [Form], line: Line, chance: Chance) -> Line? {
+  earliest = line.time + reaching_time
+  time = earliest + (chance.time - earliest).floor_mod(cycle)
+  if not chance.targets.all(target => counts(forms, line.permits, target, time + leeway)) {
+    return none
+  }
+
+  var permits = line.permits
+  for target in chance.targets {
+    permits[target.form] = :issued(time - leeway + forms[target.form].lifetime)
+  }
+
+  line_of(forms, line.presses + [Press { time, point: chance.point }], time, permits)
+}
+
+// Whether a mark in this box would approve or renew a permit.
+pub fn counts(forms: [Form], permits: [Permit], target: Target, time: Int) -> Bool {
+  match target.field {
+    :approve => are_valid(forms[target.form].needs, permits, time)
+    :renew => permits[target.form].is_valid(time)
+    :cancel => false
+  }
+}
+
+// Ranks a line by the presses that it must still make, then by the permits that it lacks, and then
+// by how fresh the useful ones are.
+fn line_of(
+  forms: [Form],
+  take presses: List<Press>,
+  time: Int,
+  take permits: List<Permit>,
+) -> Line {
+  var lacking = 0, time_left = 0
+  for index, is_wanted in wanted(forms, permits, time) {
+    if not is_wanted { continue }
+    match permits[index] {
+      :issued(until) if time < until => time_left += until - time
+      else => lacking += 1
+    }
+  }
+
+  rank = (fewest_presses(forms, permits, time), lacking, -time_left)
+  Line { presses, time, permits, rank }
+}
+
+// For each form, whether it's the goal, or is needed by a wanted form whose permit isn't valid.
+pub fn wanted(forms: [Form], permits: [Permit], time: Int) -> List<Bool> {
+  var is_wanted = List.filled_by(forms.size, index => index == forms.size - 1)
+  for index, form in reverse forms {
+    if not is_wanted[index] or permits[index].is_valid(time) { continue }
+    for need in form.needs { is_wanted[need] = true }
+  }
+
+  is_wanted
+}
+
+// The longest chain of missing permits that ends at the goal. Each link takes a press of its own,
+// however the sheets lie.
+pub fn fewest_presses(forms: [Form], permits: [Permit], time: Int) -> Int {
+  var chains = List<Int>()
+  for index, form in forms {
+    longest = form.needs.map(need => chains[need]).max() else 0
+    chains.push(if permits[index].is_valid(time) { 0 } else { longest + 1 })
+  }
+
+  chains[forms.size - 1]
+}

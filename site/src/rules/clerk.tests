@@ -1,0 +1,59 @@
+import ./geometry { Point }
+import ./office_time { hour }
+import ./paperwork { Paperwork }
+import ./samples { press, still_form }
+
+fn plan_for(forms: List<Form>, ink: Size) -> List<Press>? {
+  var application = Application(Paperwork { forms, ink })
+  plan = try find_plan(application, 0)
+  for step in plan { expect application.stamp(step) }
+  expect application.status() == :granted
+  plan
+}
+
+test "the clerk saves a press where two boxes overlap, and finds nothing without the ink" {
+  last = still_form(0, 1000, needs: [0, 1])
+  expect plan_for([still_form(0, 0), still_form(50, 50), last], 5)?.size == 2
+  expect plan_for([still_form(0, 0), still_form(1000, 0), last], 5)?.size == 3
+  expect plan_for([still_form(0, 0), still_form(1000, 0), last], 2) is none
+}
+
+test "the clerk waits for a sheet to slide into place" {
+  var sliding = still_form(1200, 0)
+  sliding.sheet.track.end = Point { x: 100, y: 0 }
+  plan = plan_for([still_form(0, 0), sliding, still_form(0, 1000, needs: [0, 1])], 2) else panic("")
+  expect 5 * hour < plan[0].time < 7 * hour
+}
+
+test "the clerk passes over an overlap that only a machine could hit" {
+  expect plan_for([still_form(0, 0), still_form(0, 180), still_form(0, 1000, needs: [0, 1])], 2)
+    is none
+}
+
+test "the clerk finds nothing when an approval box lies on a cancellation box" {
+  expect plan_for([still_form(460, 0), still_form(0, 0, needs: [0])], 9) is none
+}
+
+test "the clerk renews a permit that can't be approved again in time" {
+  forms = [
+    still_form(0, 0, hours: 1),
+    still_form(1000, 0, needs: [0], hours: 4),
+    still_form(0, 600, needs: [1]),
+    still_form(1000, 600, needs: [2]),
+    still_form(0, 1200, needs: [1, 3]),
+  ]
+  var application = Application(Paperwork { forms, ink: 6 })
+  expect application.stamp(press(0, 100, 300))
+  expect application.stamp(Press { time: hour / 2, point: Point { x: 1100, y: 300 } })
+  for step in find_plan(application, hour / 2) else [] { expect application.stamp(step) }
+  expect application.status() == :granted
+  expect application.entries.count(entry => entry.marks[1]?.ruling == :renewed) == 1
+}
+
+test "the longest missing chain stops at a valid permit" {
+  forms = [still_form(0, 0), still_form(0, 0, needs: [0]), still_form(0, 0, needs: [0, 1])]
+  expect fewest_presses(forms, [:unissued, :unissued, :unissued], 0) == 3
+  expect fewest_presses(forms, [:unissued, :issued(5), :unissued], 4) == 2
+  expect fewest_presses(forms, [:issued(9), :issued(5), :unissued], 4) == 1
+  expect fewest_presses(forms, [:canceled, :issued(5), :unissued], 5) == 3
+}
