@@ -1,0 +1,104 @@
+// The dealer lays tracks so that certain boxes meet at certain hours. That's only a proposal. It's
+// dealt if the clerk, who isn't told of the meetings, can find a way through it.
+import random { Rng }
+import ./application { Application }
+import ./chances { Target, leeway }
+import ./clerk
+import ./deal { Deal }
+import ./geometry { Point }
+import ./layout { Field, Layout }
+import ./office_time { cycle, hour }
+import ./paperwork { Form, Paperwork }
+import ./sheet { Sheet, desk }
+import ./track { Track }
+
+// A form that has no sheet yet.
+pub data Blank { needs: List<Size>, hours: Int }
+
+// Boxes that should all be beneath one point, so many hours after the first meeting. At most one of
+// their forms can have been at an earlier meeting, and every form has to be at some meeting.
+pub data Meeting { hours: Int, targets: List<Target> }
+
+pub data Recipe { blanks: List<Blank>, meetings: List<Meeting>, layouts: List<Layout>, ink: Size }
+
+const proposals = 400
+const tries_for_a_track = 60
+
+// How far a sheet travels along each kind of track. They all move at about the same speed.
+const journeys = [
+  Point { x: 1200, y: 0 },
+  Point { x: 0, y: 1000 },
+  Point { x: 1100, y: 0 },
+  Point { x: 880, y: 660 },
+  Point { x: 880, y: -660 },
+]
+
+// The same seed always gives the same deal. Its plan has one press for each meeting.
+pub fn deal(recipe: Recipe, seed: Int) -> Deal? {
+  var rng = random.new(seed)
+  for _ in 0..proposals {
+    forms = propose(recipe, edit rng) else continue
+    tight = Paperwork { forms, ink: recipe.meetings.size }
+    plan = clerk.find_plan(Application(tight), 0) else continue
+    if plan.size < recipe.meetings.size { continue }
+    if Deal.of(Paperwork { forms, ink: recipe.ink }, plan) is some(found) { return found }
+  }
+
+  none
+}
+
+fn propose(recipe: Recipe, edit rng: Rng) -> List<Form>? {
+  var sheets = Map<Size, Sheet>()
+  var unused = List<Point>()
+  opening = rng.between(3, 6) * hour
+  for meeting in recipe.meetings {
+    time = opening + meeting.hours * hour
+    point = meeting_point(meeting, sheets, time, edit rng)
+    for target in meeting.targets {
+      if sheets.has(target.form) { continue }
+
+      // Journeys are dealt like cards, so that sheets cross and don't travel together.
+      if unused.is_empty() { unused = rng.sample(journeys, journeys.size) }
+      layout = try rng.choice(recipe.layouts)
+      corner = point.minus(layout.box(target.field).center())
+      track = try track_through(corner, time, try unused.pop(), layout, edit rng)
+      sheets[target.form] = Sheet { layout, track }
+    }
+  }
+
+  List.filled_by(recipe.blanks.size, index => {
+    blank = recipe.blanks[index]
+    sheet = sheets.get(index) else panic("a form is at no meeting")
+    Form { sheet, needs: blank.needs, lifetime: blank.hours * hour }
+  })
+}
+
+// A sheet that already has a track can't be moved, so the others come to it.
+fn meeting_point(meeting: Meeting, sheets: Map<Size, Sheet>, time: Int, edit rng: Rng) -> Point {
+  for target in meeting.targets {
+    if sheets.get(target.form) is some(sheet) { return sheet.box_at(target.field, time).center() }
+  }
+
+  room = desk.grown(-350)
+  Point { x: rng.between(room.left, room.right), y: rng.between(room.top, room.bottom) }
+}
+
+// A track that has the sheet's corner at this point at this time, and keeps the sheet on the desk.
+fn track_through(
+  corner: Point,
+  time: Int,
+  journey: Point,
+  layout: Layout,
+  edit rng: Rng,
+) -> Track? {
+  for _ in 0..tries_for_a_track {
+    lead = rng.below(cycle / leeway) * leeway
+    traveled = Track { start: Point { x: 0, y: 0 }, end: journey, lead }.position(time)
+    start = corner.minus(traveled)
+    end = start.plus(journey)
+    reach = layout.paper().moved(start).joined(layout.paper().moved(end))
+    if desk.grown(-20).encloses(reach) { return Track { start, end, lead } }
+  }
+
+  none
+}
