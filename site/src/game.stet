@@ -1,0 +1,36 @@
+// The case on the desk, and the office clock that moves its sheets.
+import ./cases/cases { cases }
+import ./rules/attempt { Attempt }
+import ./rules/dealer
+import ./rules/office_time { hour }
+
+pub var case_index = 0
+pub var attempt = fresh_attempt(0, cases[0].first_seed)
+
+// The time that the desk is drawn at.
+pub var now = 0
+
+pub live case = cases[@case_index]
+pub live application = @attempt.application
+pub live forms = @attempt.deal.paperwork.forms
+
+fn fresh_attempt(index: Int, seed: Int) -> Attempt {
+  Attempt(dealer.deal(cases[index].recipe(), seed) else panic("no workable paperwork was found"))
+}
+
+task run_clock {
+  var last_frame = await Window.next_frame()
+
+  // The fraction of an office second that earlier frames left over.
+  var owed = 0.0
+  loop {
+    frame = await Window.next_frame()
+
+    // A hidden tab gets no frames, so a long gap counts as a short one.
+    owed += min(frame - last_frame, 100.0) / 1000.0 * F64(hour)
+    last_frame = frame
+    step = owed.to_int_clamped(0, hour)
+    owed -= F64(step)
+    @now += step
+  }
+}

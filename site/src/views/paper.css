@@ -1,0 +1,10 @@
+.stock { fill: var(--tint); stroke: var(--shade); stroke-width: 3; }
+.perforation { stroke: var(--shade); stroke-width: 5; stroke-dasharray: 0 16; stroke-linecap: round; opacity: 0.5; }
+.letter-plate { fill: var(--shade); }
+.form-letter { font: 700 58px var(--font-sans); fill: white; text-anchor: middle; }
+.terms { font: 700 31px var(--font-typed); fill: var(--shade); }
+.form-title { font: 700 46px var(--font-heading); fill: var(--ink); }
+.small-print { font: italic 28px var(--font-heading); fill: var(--shade); }
+
+.printed { fill: none; stroke: var(--shade); stroke-width: 3; opacity: 0.7; }
+.caption { font: 700 29px var(--font-sans); fill: var(--shade); stroke: none; text-anchor: middle; }

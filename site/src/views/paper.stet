@@ -1,0 +1,52 @@
+// A printed form, drawn from its own top left corner.
+import ../cases/case { Wording, letter }
+import ../rules/geometry { Rect }
+import ../rules/layout { Field, Layout }
+import ./wrap { wrap }
+
+// The average width of a letter in a title.
+const letter_width = 25
+
+pub fn title_lines(title: Str, layout: Layout) -> List<Text> {
+  wrap(title, (layout.width - 50) / letter_width)
+}
+
+pub view Paper(index: Size, wording: Wording, layout: Layout) {
+  <g class="paper tint-{index}">
+    <rect class="stock" width={layout.width} height={layout.height} rx="6"/>
+    <line class="perforation" x1="8" y1="12" x2={layout.width - 8} y2="12"/>
+    <rect class="letter-plate" x="25" y="30" width="72" height="72" rx="8"/>
+    <text class="form-letter" x="61" y="86">{letter(index)}</text>
+    <text class="terms" x="115" y="60">{needs_line(wording.needs)}</text>
+    <text class="terms" x="115" y="97">"Lasts {wording.hours} hours"</text>
+    for row, line in title_lines(wording.title, layout) key row {
+      <text class="form-title" x="25" y={160 + row * 52}>{line}</text>
+    }
+    for field in Field.all {
+      <PrintedBox field={field} area={layout.box(field)}/>
+    }
+    <text class="small-print" x="25" y={layout.height - 19}>{wording.small_print}</text>
+  </g>
+}
+
+fn needs_line(needs: [Size]) -> Text {
+  if needs.is_empty() { return "Needs nothing" }
+  "Needs {needs.map(need => letter(need)).join(" + ")}"
+}
+
+view PrintedBox(field: Field, area: Rect) {
+  <g class="printed {field.name}">
+    <Area area={area}/>
+    <text class="caption" x={area.center().x} y={area.bottom - 18}>{caption(field)}</text>
+  </g>
+}
+
+pub table caption(field: Field) -> Str {
+  :approve => "APPROVE"
+  :renew   => "RENEW"
+  :cancel  => "CANCEL ALL"
+}
+
+pub view Area(area: Rect, ...rect) {
+  <rect x={area.left} y={area.top} width={area.width()} height={area.height()} .../>
+}
