@@ -21,7 +21,8 @@ pub data Meeting { hours: Int, targets: List<Target> }
 
 pub data Recipe { blanks: List<Blank>, meetings: List<Meeting>, layouts: List<Layout>, ink: Size }
 
-const proposals = 400
+const rounds = 40
+const proposals_in_a_round = 150
 const tries_for_a_track = 60
 
 // How far a sheet travels along each kind of track. They all move at about the same speed.
@@ -36,8 +37,9 @@ const journeys = [
 // The same seed always gives the same deal. Its plan has one press for each meeting.
 pub fn deal(recipe: Recipe, seed: Int) -> Deal? {
   var rng = random.new(seed)
-  for _ in 0..proposals {
-    forms = propose(recipe, edit rng) else continue
+  for _ in 0..rounds {
+    proposals = List.filled_by(proposals_in_a_round, _ => propose(recipe, edit rng))
+    forms = proposals.filter_map(proposal => proposal).min_by(crowding) else continue
     tight = Paperwork { forms, ink: recipe.meetings.size }
     plan = clerk.find_plan(Application(tight), 0) else continue
     if plan.size < recipe.meetings.size { continue }
@@ -45,6 +47,22 @@ pub fn deal(recipe: Recipe, seed: Int) -> Deal? {
   }
 
   none
+}
+
+// How much paper is hidden under other paper over a cycle. Tracks that are laid at random tend to
+// leave the forms in one unreadable heap.
+fn crowding(forms: List<Form>) -> Int {
+  var hidden = 0
+  for time in 0..cycle by hour {
+    papers = forms.map(form => form.sheet.paper_at(time))
+    for index, upper in papers {
+      for lower in papers[index + 1..] {
+        if upper.overlap(lower) is some(shared) { hidden += shared.width() * shared.height() }
+      }
+    }
+  }
+
+  hidden
 }
 
 fn propose(recipe: Recipe, edit rng: Rng) -> List<Form>? {
