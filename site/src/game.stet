@@ -2,7 +2,9 @@
 import ./cases/cases { cases }
 import ./rules/attempt { Attempt }
 import ./rules/dealer
+import ./rules/geometry { Point }
 import ./rules/office_time { hour }
+import ./rules/sheet { Press }
 
 pub var case_index = 0
 pub var attempt = fresh_attempt(0, cases[0].first_seed)
@@ -18,7 +20,12 @@ fn fresh_attempt(index: Int, seed: Int) -> Attempt {
   Attempt(dealer.deal(cases[index].recipe(), seed) else panic("no workable paperwork was found"))
 }
 
+// A press is judged at the time that was last drawn, so it lands on what the player saw.
+pub fn stamp(point: Point) { _ = @attempt.stamp(Press { time: @now, point }) }
+
 task run_clock {
+  run while @application.status() == :open
+
   var last_frame = await Window.next_frame()
 
   // The fraction of an office second that earlier frames left over.

@@ -1,10 +1,11 @@
 // The clerk searches for a short sequence of presses that a person could follow. It keeps only the
 // most promising lines after each press, so it can miss a way that exists.
 import ./application { Application }
-import ./chances { Chance, Target, chances, leeway }
+import ./chances { Chance, chances, leeway }
 import ./office_time { cycle, minute }
+import ./outlook { counts, fewest_presses, wanted }
 import ./paperwork { Form }
-import ./permit { Permit, are_valid }
+import ./permit { Permit }
 import ./sheet { Press }
 
 // The time that a person is given to move the stamp from one press to the next.
@@ -69,15 +70,6 @@ fn follow(forms: [Form], line: Line, chance: Chance) -> Line? {
   line_of(forms, line.presses + [Press { time, point: chance.point }], time, permits)
 }
 
-// Whether a mark in this box would approve or renew a permit.
-pub fn counts(forms: [Form], permits: [Permit], target: Target, time: Int) -> Bool {
-  match target.field {
-    :approve => are_valid(forms[target.form].needs, permits, time)
-    :renew => permits[target.form].is_valid(time)
-    :cancel => false
-  }
-}
-
 // Ranks a line by the presses that it must still make, then by the permits that it lacks, and then
 // by how fresh the useful ones are.
 fn line_of(
@@ -97,27 +89,4 @@ fn line_of(
 
   rank = (fewest_presses(forms, permits, time), lacking, -time_left)
   Line { presses, time, permits, rank }
-}
-
-// For each form, whether it's the goal, or is needed by a wanted form whose permit isn't valid.
-pub fn wanted(forms: [Form], permits: [Permit], time: Int) -> List<Bool> {
-  var is_wanted = List.filled_by(forms.size, index => index == forms.size - 1)
-  for index, form in reverse forms {
-    if not is_wanted[index] or permits[index].is_valid(time) { continue }
-    for need in form.needs { is_wanted[need] = true }
-  }
-
-  is_wanted
-}
-
-// The longest chain of missing permits that ends at the goal. Each link takes a press of its own,
-// however the sheets lie.
-pub fn fewest_presses(forms: [Form], permits: [Permit], time: Int) -> Int {
-  var chains = List<Int>()
-  for index, form in forms {
-    longest = form.needs.map(need => chains[need]).max() else 0
-    chains.push(if permits[index].is_valid(time) { 0 } else { longest + 1 })
-  }
-
-  chains[forms.size - 1]
 }

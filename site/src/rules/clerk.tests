@@ -49,11 +49,3 @@ test "the clerk renews a permit that can't be approved again in time" {
   expect application.status() == :granted
   expect application.entries.count(entry => entry.marks[1]?.ruling == :renewed) == 1
 }
-
-test "the longest missing chain stops at a valid permit" {
-  forms = [still_form(0, 0), still_form(0, 0, needs: [0]), still_form(0, 0, needs: [0, 1])]
-  expect fewest_presses(forms, [:unissued, :unissued, :unissued], 0) == 3
-  expect fewest_presses(forms, [:unissued, :issued(5), :unissued], 4) == 2
-  expect fewest_presses(forms, [:issued(9), :issued(5), :unissued], 4) == 1
-  expect fewest_presses(forms, [:canceled, :issued(5), :unissued], 5) == 3
-}

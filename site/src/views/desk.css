@@ -15,6 +15,8 @@
   background: radial-gradient(ellipse at 45% 35%, #3d6e58, #24473a 70%, #1b382e);
   box-shadow: 0 0 0 2px #0005;
   user-select: none;
+  touch-action: none;
+  cursor: none;
 }
 
 .groove { stroke: #0000004d; stroke-width: 26; stroke-linecap: round; }
@@ -24,3 +26,15 @@
 /* The paper is thin, so the sheets beneath show through a little. */
 .sheet :global(.stock) { fill-opacity: 0.93; }
 .shadow { fill: #0003; }
+
+.lit { text-anchor: middle; }
+.lit.approve { color: var(--approve); --wash: #7be3a0; }
+.lit.renew { color: var(--renew); --wash: #93c4ff; }
+.lit.cancel { color: var(--cancel); --wash: #ff9c92; }
+.lit-area { fill: var(--wash); fill-opacity: 0.66; stroke: currentColor; stroke-width: 8; }
+.lit.dangerous .lit-area { fill-opacity: 0.45; stroke-width: 4; }
+.lit.waiting .lit-area { fill-opacity: 0.12; stroke-width: 6; stroke-dasharray: 18 14; }
+.sign { font: 700 96px var(--font-sans); fill: currentColor; }
+.word { font: 700 29px var(--font-sans); fill: currentColor; }
+.lit.waiting .sign, .lit.dangerous .sign { opacity: 0.55; }
+.overlap { fill: #ffd21f; fill-opacity: 0.6; stroke: white; stroke-width: 7; }

@@ -1,28 +1,81 @@
 // The desk, with its rails and the sheets that slide along them.
+import ../cases/case { letter }
 import ../game
+import ../hand
+import ../rules/outlook { Highlight, highlights, overlaps }
 import ../rules/sheet { Sheet, desk }
-import ./paper { Paper }
+import ./paper { Area, Impression, Paper, caption }
+import ./stamp { Stamp }
 
 pub view Desk() {
   <div class="desk-frame">
-    <svg id="desk" viewBox="0 0 {desk.width()} {desk.height()}" role="img" aria-label="The desk">
-      for index, form in game.forms key index { <Rail index={index} sheet={form.sheet}/> }
-      // SVG draws its last shape on top, which is where the first form belongs.
-      for index in reverse 0..game.forms.size {
-        sheet = game.forms[index].sheet
-        <Sliding sheet={sheet} class="sheet form-{index}">
-          <rect
-            class="shadow"
-            x="8"
-            y="12"
-            width={sheet.layout.width}
-            height={sheet.layout.height}
-          />
-          <Paper index={index} wording={game.case.forms[index]} layout={sheet.layout}/>
-        </Sliding>
-      }
+    <svg
+      id="desk"
+      viewBox="0 0 {desk.width()} {desk.height()}"
+      role="img"
+      aria-label="The desk"
+      on.pointermove={hand.follow(event)}
+      on.pointerdown={hand.press_at(event)}
+    >
+      <Blotter/>
+      <Sheets/>
+      <ShowThrough/>
+      <Stamp/>
     </svg>
   </div>
+}
+
+view Blotter() {
+  <g class="blotter">
+    for number, entry in game.application.entries key number {
+      if entry.marks.all(mark => mark is none) {
+        <Impression spot={entry.press.point} number={number + 1}/>
+      }
+    }
+  </g>
+  for index, form in game.forms key index { <Rail index={index} sheet={form.sheet}/> }
+}
+
+// SVG draws its last shape on top, which is where the first form belongs.
+view Sheets() {
+  for index in reverse 0..game.forms.size {
+    layout = game.forms[index].sheet.layout
+    <Sliding sheet={game.forms[index].sheet} class="sheet form-{index}">
+      <rect class="shadow" x="8" y="12" width={layout.width} height={layout.height}/>
+      <Paper
+        index={index}
+        wording={game.case.forms[index]}
+        layout={layout}
+        entries={game.application.entries}
+      />
+    </Sliding>
+  }
+}
+
+// The boxes that matter are drawn again over the whole pile, so no sheet can hide one.
+view ShowThrough() {
+  live shown = highlights(game.application, game.now)
+
+  for highlight in @shown key (highlight.form, highlight.field) { <LitBox highlight={highlight}/> }
+  for index, area in overlaps(game.forms, @shown, game.now) key index {
+    <Area class="overlap" area={area}/>
+  }
+}
+
+view LitBox(highlight: Highlight) {
+  live sheet = game.forms[highlight.form].sheet
+  live area = @sheet.layout.box(highlight.field)
+
+  <Sliding
+    sheet={@sheet}
+    class="lit form-{highlight.form} {highlight.field.name} {highlight.cue.name}"
+  >
+    <Area class="lit-area" area={@area}/>
+    <text class="sign" x={@area.center().x} y={@area.center().y + 14}>
+      if highlight.field == :cancel { "✕" } else { {letter(highlight.form)} }
+    </text>
+    <text class="word" x={@area.center().x} y={@area.bottom - 18}>{caption(highlight.field)}</text>
+  </Sliding>
 }
 
 // Whatever is drawn in here moves with the sheet.

@@ -8,3 +8,11 @@
 
 .printed { fill: none; stroke: var(--shade); stroke-width: 3; opacity: 0.7; }
 .caption { font: 700 29px var(--font-sans); fill: var(--shade); stroke: none; text-anchor: middle; }
+
+.impression { color: var(--stamp-ink); fill: currentColor; text-anchor: middle; opacity: 0.9; }
+.impression.carbon { color: #23407c; opacity: 0.72; }
+.rim, .inner-rim { fill: none; stroke: currentColor; }
+.rim { stroke-width: 8; stroke-dasharray: 90 2 41 3 130 2 60 1; }
+.inner-rim { stroke-width: 2.5; }
+.seen { font: 700 27px var(--font-sans); }
+.serial { font: 700 36px var(--font-heading); }

@@ -1,7 +1,9 @@
 // A printed form, drawn from its own top left corner.
 import ../cases/case { Wording, letter }
-import ../rules/geometry { Rect }
+import ../rules/application { Entry }
+import ../rules/geometry { Point, Rect }
 import ../rules/layout { Field, Layout }
+import ../rules/sheet { stamp_radius }
 import ./wrap { wrap }
 
 // The average width of a letter in a title.
@@ -11,7 +13,7 @@ pub fn title_lines(title: Str, layout: Layout) -> List<Text> {
   wrap(title, (layout.width - 50) / letter_width)
 }
 
-pub view Paper(index: Size, wording: Wording, layout: Layout) {
+pub view Paper(index: Size, wording: Wording, layout: Layout, entries: [Entry]) {
   <g class="paper tint-{index}">
     <rect class="stock" width={layout.width} height={layout.height} rx="6"/>
     <line class="perforation" x1="8" y1="12" x2={layout.width - 8} y2="12"/>
@@ -26,6 +28,14 @@ pub view Paper(index: Size, wording: Wording, layout: Layout) {
       <PrintedBox field={field} area={layout.box(field)}/>
     }
     <text class="small-print" x="25" y={layout.height - 19}>{wording.small_print}</text>
+    // An inner <svg> cuts off whatever part of a mark missed the paper.
+    <svg width={layout.width} height={layout.height}>
+      for number, entry in entries key number {
+        mark = entry.marks[index] else continue
+        is_carbon = entry.marks[..index].any(upper => upper is not none)
+        <Impression spot={mark.spot} number={number + 1} is_carbon={is_carbon}/>
+      }
+    </svg>
   </g>
 }
 
@@ -49,4 +59,17 @@ pub table caption(field: Field) -> Str {
 
 pub view Area(area: Rect, ...rect) {
   <rect x={area.left} y={area.top} width={area.width()} height={area.height()} .../>
+}
+
+// The mark of one press. The top sheet takes the ink, and those beneath get it in carbon.
+pub view Impression(spot: Point, number: Int, is_carbon: Bool = false) {
+  <g class="impression" class.carbon={is_carbon} transform="translate({spot.x} {spot.y})">
+    <g transform="rotate({number * 23 % 50 - 30})">
+      <circle class="rim" r={stamp_radius - 4}/>
+      <circle class="inner-rim" r={stamp_radius - 14}/>
+      <circle class="center" r="5"/>
+      <text class="seen" y="-10">"SEEN"</text>
+      <text class="serial" y="39">{number}</text>
+    </g>
+  </g>
 }

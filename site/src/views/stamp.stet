@@ -1,0 +1,39 @@
+// The rubber stamp, and the ring that shows where it will land.
+import ../game
+import ../hand
+import ../rules/permit { marks_of }
+import ../rules/sheet { Press, stamp_radius }
+
+// What a press would do at this instant.
+type Prospect = idle | good | ruinous
+
+fn prospect() -> Prospect {
+  press = Press { time: game.now, point: hand.aim }
+  marks = marks_of(game.application.paperwork, game.application.permits, press)
+  if marks.any(mark => mark?.ruling == :cancels) { return :ruinous }
+  if marks.any(mark => mark?.ruling is some(:approved | :renewed)) { :good } else { :idle }
+}
+
+pub view Stamp() {
+  live presses = game.application.entries.size
+
+  <g class="stamp" transform="translate({hand.aim.x} {hand.aim.y})">
+    <g class="sight {prospect().name}" class.dry={not game.application.can_press(game.now)}>
+      <circle class="halo" r={stamp_radius}/>
+      <circle class="ring" r={stamp_radius}/>
+      <circle class="dot" r="9"/>
+    </g>
+    // A new key plays the animation again for each press.
+    <g class="tool" class.struck={@presses > 0} key={@presses}><Handle/></g>
+  </g>
+}
+
+// This is drawn as if it were resting on the paper, and the style sheet lifts it.
+view Handle() {
+  <path class="rubber" d="M-62 -14v14a62 30 0 0 0 124 0v-14z"/>
+  <path class="block" d="M-68 -48v32a68 32 0 0 0 136 0v-32z"/>
+  <ellipse class="block-top" cy="-48" rx="68" ry="32"/>
+  <path class="neck" d="M-27 -50c14 -30 16 -52 4 -84h46c-12 32 -10 54 4 84a27 12 0 0 1 -54 0z"/>
+  <circle class="knob" cy="-160" r="44"/>
+  <ellipse class="shine" cx="-15" cy="-176" rx="13" ry="10"/>
+}
