@@ -1,5 +1,7 @@
 import site
 import ./views/desk { Desk }
+import ./views/docket { Docket }
+import ./views/remark { Remark }
 
 const config = site.Config { base: "./" }
 
@@ -9,7 +11,8 @@ view Page() {
       <h1>"In Triplicate"</h1>
     </header>
     <main class="counter">
-      <Desk/>
+      <div class="workspace"><Desk/><Remark/></div>
+      <Docket></Docket>
     </main>
   </div>
 }

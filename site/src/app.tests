@@ -28,3 +28,39 @@ test "approving a form lights the boxes that it unlocks" {
   expect tab.texts(css(".lit.useful.approve .sign")) == ["C", "B"]
   expect tab.texts(css(".lit.useful.renew .sign")) == ["A"]
 }
+
+test "the docket counts a permit down until it expires" {
+  tab = open_tab("/")
+  tab.set_frame_rate(10)
+  expect tab.texts(css(".standing")) == ["ready to approve", "needs A", "needs A", "needs B and C"]
+  stamp_box(tab, 0, "approve")
+  expect tab.texts(css(".remark")) == ["Approved A."]
+  expect tab.texts(css(".ink-left")) == ["Ink for 5 presses"]
+    and tab.count(css(".drops .spent")) == 1
+  wait(9500ms)
+  expect tab.texts(css(".standing"))[..3]
+    == ["valid for 9 hours", "ready to approve", "ready to approve"]
+  wait(9s)
+  expect tab.texts(css(".standing"))[..2] == ["expired, ready to approve", "needs A"]
+}
+
+test "a double click costs one drop of ink, and a right click costs none" {
+  tab = open_tab("/")
+  tab.right_click(css("#desk"))
+  expect tab.texts(css(".ink-left")) == ["Ink for 6 presses"]
+  tab.double_click(css("#desk"))
+  expect tab.texts(css(".ink-left")) == ["Ink for 5 presses"]
+}
+
+test "the red box cancels a permit, and the page says when the ink can't last" {
+  tab = open_tab("/")
+  for field in ["approve", "cancel", "approve"] {
+    stamp_box(tab, 0, field)
+    expect not tab.has_text(css(".remark"), "enough ink")
+    wait(600ms)
+  }
+
+  stamp_box(tab, 0, "cancel")
+  expect tab.texts(css(".standing"))[0] == "canceled, ready to approve"
+  expect tab.has_text(css(".remark"), "There isn’t enough ink left to finish.")
+}

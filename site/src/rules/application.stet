@@ -2,7 +2,7 @@
 import ./layout { Field }
 import ./office_time { minute }
 import ./paperwork { Paperwork }
-import ./permit { Mark, Permit, marks_of, permits_after }
+import ./permit { Mark, Permit, Ruling, marks_of, permits_after }
 import ./sheet { Press }
 
 // The stamp goes back to its pad after a press, so a double click doesn't cost twice the ink.
@@ -12,6 +12,20 @@ pub type Status = open | granted | out_of_ink
 
 // `before` and `marks` have an item for each form.
 pub data Entry { press: Press, before: List<Permit>, marks: List<Mark?> }
+
+pub fn Entry.forms_ruled(self, ruling: Ruling) -> List<Size> {
+  var forms = List<Size>()
+  for form, mark in @marks {
+    if mark?.ruling == ruling { forms.push(form) }
+  }
+
+  forms
+}
+
+pub fn Entry.has(self, ruling: Ruling) -> Bool { @marks.any(mark => mark?.ruling == ruling) }
+
+// How many permits the press approved or renewed.
+pub fn Entry.successes(self) -> Int { @forms_ruled(:approved).size + @forms_ruled(:renewed).size }
 
 pub type Application {
   pub readonly paperwork: Paperwork,

@@ -38,3 +38,21 @@
 .word { font: 700 29px var(--font-sans); fill: currentColor; }
 .lit.waiting .sign, .lit.dangerous .sign { opacity: 0.55; }
 .overlap { fill: #ffd21f; fill-opacity: 0.6; stroke: white; stroke-width: 7; }
+
+.callout {
+  font: 700 92px var(--font-heading);
+  text-anchor: middle;
+  fill: var(--cancel);
+  stroke: white;
+  stroke-width: 20;
+  stroke-linejoin: round;
+  paint-order: stroke;
+  pointer-events: none;
+  animation: float-up 1.4s ease-out forwards;
+}
+
+.callout.good { fill: var(--approve); }
+@keyframes float-up {
+  65% { opacity: 1; }
+  to { opacity: 0; translate: 0 -110px; }
+}

@@ -1,7 +1,10 @@
 // The desk, with its rails and the sheets that slide along them.
 import ../cases/case { letter }
+import ../cases/remarks
 import ../game
 import ../hand
+import ../rules/application { Entry }
+import ../rules/geometry { Rect }
 import ../rules/outlook { Highlight, highlights, overlaps }
 import ../rules/sheet { Sheet, desk }
 import ./paper { Area, Impression, Paper, caption }
@@ -21,6 +24,9 @@ pub view Desk() {
       <Sheets/>
       <ShowThrough/>
       <Stamp/>
+      if game.application.entries.last() is some(entry) {
+        <Callout entry={entry} key={entry.press.time}/>
+      }
     </svg>
   </div>
 }
@@ -96,4 +102,13 @@ view Rail(index: Size, sheet: Sheet) {
     <circle cx={from.x} cy={from.y} r="22"/>
     <circle cx={to.x} cy={to.y} r="22"/>
   </g>
+}
+
+// A word that floats up from the latest press, kept clear of the desk's edges.
+view Callout(entry: Entry) {
+  at = Rect { ..desk.grown(-420), bottom: desk.bottom }.nearest_to(entry.press.point)
+
+  <text class="callout" class.good={entry.successes() > 0} x={at.x} y={at.y - 130}>
+    {remarks.headline(entry)}
+  </text>
 }

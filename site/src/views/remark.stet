@@ -1,0 +1,18 @@
+// The line under the desk, which says what the last press did.
+import ../cases/remarks
+import ../game
+import ../rules/outlook { fewest_presses }
+
+live is_hopeless = game.application.status() == :open
+  and fewest_presses(game.forms, game.application.permits, game.now) > game.application.ink_left()
+
+pub view Remark() {
+  <p class="remark" role="status">
+    if game.application.entries.last() is some(entry) {
+      {remarks.summary(entry)}
+    } else {
+      {game.case.advice}
+    }
+    if @is_hopeless { <strong>" There isn’t enough ink left to finish."</strong> }
+  </p>
+}
