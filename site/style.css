@@ -4,7 +4,7 @@
 
 :root {
   --font-sans: "Helvetica Neue", Helvetica, Arial, sans-serif;
-  --font-heading: Georgia, "Liberation Serif", "Times New Roman", serif;
+  --font-heading: "Times New Roman", "Liberation Serif", Times, serif;
   --font-typed: "Courier New", "Liberation Mono", Courier, monospace;
   --radius: 5px;
 
