@@ -55,3 +55,8 @@ body { background: var(--wall); }
 }
 
 .counter { display: grid; grid-template-columns: minmax(0, 1fr) 336px; gap: 20px; align-items: start; }
+
+@media print {
+  body, .office { background: none; }
+  .masthead { display: none; }
+}

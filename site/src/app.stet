@@ -1,6 +1,8 @@
 import site
+import ./game
 import ./views/desk { Desk }
 import ./views/docket { Docket }
+import ./views/file { CaseFile }
 import ./views/remark { Remark }
 
 const config = site.Config { base: "./" }
@@ -10,9 +12,13 @@ view Page() {
     <header class="masthead">
       <h1>"In Triplicate"</h1>
     </header>
-    <main class="counter">
-      <div class="workspace"><Desk/><Remark/></div>
-      <Docket></Docket>
-    </main>
+    if game.is_reading_file {
+      <main><CaseFile/></main>
+    } else {
+      <main class="counter">
+        <div class="workspace"><Desk/><Remark/></div>
+        <Docket></Docket>
+      </main>
+    }
   </div>
 }

@@ -12,12 +12,21 @@ pub var attempt = fresh_attempt(0, cases[0].first_seed)
 // The time that the desk is drawn at.
 pub var now = 0
 
+pub var is_reading_file = false
+
 pub live case = cases[@case_index]
 pub live application = @attempt.application
 pub live forms = @attempt.deal.paperwork.forms
 
 fn fresh_attempt(index: Int, seed: Int) -> Attempt {
   Attempt(dealer.deal(cases[index].recipe(), seed) else panic("no workable paperwork was found"))
+}
+
+// The same desk again, with clean forms.
+pub fn start_over() {
+  @attempt = Attempt(@attempt.deal)
+  @now = 0
+  @is_reading_file = false
 }
 
 // A press is judged at the time that was last drawn, so it lands on what the player saw.
@@ -40,4 +49,12 @@ task run_clock {
     owed -= F64(step)
     @now += step
   }
+}
+
+// The last mark is left on show for a moment before the file is handed over.
+task hand_over_file {
+  run while @application.status() != :open
+
+  await sleep(1500ms)
+  @is_reading_file = true
 }

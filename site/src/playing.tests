@@ -1,5 +1,9 @@
 // Helpers that play the page as a person would, by what it draws and not by what the rules know.
 import test_tabs { BrowserTab, css, wait }
+import ./cases/cases { cases }
+import ./rules/deal { Deal }
+import ./rules/dealer
+import ./rules/office_time { hour }
 
 pub const desk = "#desk"
 
@@ -37,4 +41,18 @@ pub fn stamp_at(tab: BrowserTab, point: (Int, Int)) {
 
 pub fn stamp_box(tab: BrowserTab, form: Int, field: Str) {
   stamp_at(tab, box_middle(tab, form, field))
+}
+
+pub fn first_deal(case: Int) -> Deal {
+  dealer.deal(cases[case].recipe(), cases[case].first_seed) else panic("no deal")
+}
+
+// Makes each of the clerk's presses with the pointer, on a desk that has just been laid.
+pub fn follow_plan(tab: BrowserTab, deal: Deal) {
+  var time = 0
+  for press in deal.plan {
+    wait(Duration.from_ms((press.time - time) * 1000 / hour))
+    time = press.time
+    stamp_at(tab, (press.point.x, press.point.y))
+  }
 }

@@ -12,3 +12,15 @@ pub fn Attempt.new(take deal: Deal) -> Attempt {
 }
 
 pub fn Attempt.stamp(edit self, press: Press) -> Bool { @application.stamp(press) }
+
+pub type Seals = Int where 0 <= it <= 3
+
+// Three seals for matching the clerk, two for one press more, and one for any other grant.
+pub fn Attempt.seals(self) -> Seals {
+  claim (result > 0) == (@application.status() == :granted)
+  claim if result == 3 { @application.entries.size <= @deal.plan.size }
+
+  if @application.status() != :granted { return 0 }
+  extra_presses = @application.entries.size - @deal.plan.size
+  (3 - extra_presses).clamp(1, 3)
+}

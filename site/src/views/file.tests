@@ -1,0 +1,39 @@
+import test_tabs { css, open_tab, wait }
+import ../playing { first_deal, follow_plan, offset, stamp_at }
+
+with test_tabs
+
+test "a granted file has each finding, and each exhibit is marked where its sheet lay" {
+  tab = open_tab("/")
+  tab.set_frame_rate(20)
+  deal = first_deal(0)
+  follow_plan(tab, deal)
+  (x, y) = offset(tab, ".sheet.form-3")
+  wait(2s)
+  expect tab.texts(css(".file h2")) == ["Granted"] and tab.is_visible("Filed in triplicate")
+  expect tab.count(css(".seals .earned")) == 3
+  expect tab.texts(css(".figures dd"))[..2] == ["3", "3"]
+  expect tab.texts(css(".figures dd"))[2] == "{tab.count(css(".exhibit .impression"))}"
+  expect tab.count(css(".verdict.approved")) == 4
+  expect tab.is_visible("The neighbor was consulted while asleep, and raised no objection.")
+  last = deal.plan[2].point
+  expect offset(tab, ".exhibit.form-3 .impression:last-child") == (last.x - x, last.y - y)
+}
+
+test "running out of ink gets a refusal, and applying again gives clean forms" {
+  tab = open_tab("/")
+  tab.set_frame_rate(20)
+  start = offset(tab, ".sheet.form-0")
+  for _ in 0..6 {
+    stamp_at(tab, (5, 5))
+    wait(600ms)
+  }
+
+  wait(2s)
+  expect tab.texts(css(".file h2")) == ["Refused"] and tab.count(css(".seals .earned")) == 0
+  expect tab.texts(css(".figures dd")) == ["6", "3", "0", "0"]
+  expect tab.count(css(".minutes li")) == 6
+  tab.click("Apply again")
+  expect tab.is_visible("Ink for 6 presses") and tab.count(css(".impression")) == 0
+  expect offset(tab, ".sheet.form-0") == start
+}
