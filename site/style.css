@@ -54,6 +54,12 @@ body { background: var(--wall); }
   text-shadow: 2px 2px #e9c94c70, 4px 4px #ef8fa850;
 }
 
+.masthead button { color: var(--cream); }
+.masthead button:hover { background: #ffffff1f; }
+
+dialog { background: var(--cream); color: var(--ink); }
+dialog h2 { font: 700 1.6rem var(--font-heading); }
+
 .counter { display: grid; grid-template-columns: minmax(0, 1fr) 336px; gap: 20px; align-items: start; }
 
 @media print {

@@ -1,5 +1,7 @@
+import icons { Icon }
 import site
 import ./game
+import ./views/cabinet { Cabinet }
 import ./views/desk { Desk }
 import ./views/docket { Docket }
 import ./views/file { CaseFile }
@@ -11,14 +13,18 @@ view Page() {
   <div class="office light">
     <header class="masthead">
       <h1>"In Triplicate"</h1>
+      <button class="ghost" on.click={game.show(:cabinet)}>
+        <Icon name={icons.archive}/><span class="label">"Cases"</span>
+      </button>
     </header>
     if game.is_reading_file {
       <main><CaseFile/></main>
     } else {
       <main class="counter">
         <div class="workspace"><Desk/><Remark/></div>
-        <Docket></Docket>
+        <Docket/>
       </main>
     }
+    if game.overlay == :cabinet { <Cabinet/> }
   </div>
 }

@@ -1,39 +1,74 @@
 // The case on the desk, and the office clock that moves its sheets.
+import router
 import ./cases/cases { cases }
+import ./progress
 import ./rules/attempt { Attempt }
 import ./rules/dealer
 import ./rules/geometry { Point }
 import ./rules/office_time { hour }
 import ./rules/sheet { Press }
 
-pub var case_index = 0
-pub var attempt = fresh_attempt(0, cases[0].first_seed)
+const seeds = 1_000_000
+
+pub var case_index = case_in_address() else progress.next_case()
+pub var attempt = fresh_attempt(@case_index, seed_in_address() else cases[@case_index].first_seed)
 
 // The time that the desk is drawn at.
 pub var now = 0
 
 pub var is_reading_file = false
 
+// Whatever is open over the desk, which stops the clock.
+pub type Overlay = cabinet
+pub var overlay: Overlay? = none
+
 pub live case = cases[@case_index]
 pub live application = @attempt.application
 pub live forms = @attempt.deal.paperwork.forms
+
+fn case_in_address() -> Int? {
+  number = try router.query("case")?.to_int()
+  if 1 <= number <= cases.size { number - 1 } else { none }
+}
+
+fn seed_in_address() -> Int? { router.query("desk")?.to_int() }
 
 fn fresh_attempt(index: Int, seed: Int) -> Attempt {
   Attempt(dealer.deal(cases[index].recipe(), seed) else panic("no workable paperwork was found"))
 }
 
-// The same desk again, with clean forms.
-pub fn start_over() {
-  @attempt = Attempt(@attempt.deal)
-  @now = 0
-  @is_reading_file = false
+pub fn open_case(index: Int) { lay_desk(index, cases[index].first_seed) }
+
+// The same forms on new tracks.
+pub fn deal_again() { lay_desk(@case_index, Random.below(seeds)) }
+
+// The address names the desk, so that a reload keeps it and a friend can be sent it.
+fn lay_desk(index: Int, seed: Int) {
+  @case_index = index
+  begin(fresh_attempt(index, seed))
+  router.replace("?case={index + 1}&desk={seed}")
 }
 
+// The same desk again, with clean forms.
+pub fn start_over() { begin(Attempt(@attempt.deal)) }
+
+fn begin(take fresh: Attempt) {
+  @attempt = fresh
+  @now = 0
+  @is_reading_file = false
+  @overlay = none
+}
+
+pub fn show(wanted: Overlay?) { @overlay = wanted }
+
 // A press is judged at the time that was last drawn, so it lands on what the player saw.
-pub fn stamp(point: Point) { _ = @attempt.stamp(Press { time: @now, point }) }
+pub fn stamp(point: Point) {
+  if not @attempt.stamp(Press { time: @now, point }) { return }
+  progress.record(@case_index, @attempt.seals())
+}
 
 task run_clock {
-  run while @application.status() == :open
+  run while @application.status() == :open and @overlay is none
 
   var last_frame = await Window.next_frame()
 

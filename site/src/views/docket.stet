@@ -4,8 +4,9 @@ import ../cases/cases { cases }
 import ../cases/remarks
 import ../game
 import ../rules/office_time { cycle }
+import ./controls { Controls }
 
-pub view Docket(children: view()) {
+pub view Docket() {
   <aside class="docket" aria-label="Docket">
     <header>
       <hgroup>
@@ -19,7 +20,7 @@ pub view Docket(children: view()) {
       for index in 0..game.forms.size { <PermitRow index={index}/> }
     </ol>
     <Ink/>
-    children()
+    <Controls/>
   </aside>
 }
 

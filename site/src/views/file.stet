@@ -1,6 +1,7 @@
 // The whole file, which the applicant gets to read when the case is closed.
 import icons { Icon }
 import ../cases/case { letter }
+import ../cases/cases { cases }
 import ../cases/minutes { Minute, minutes, timestamp, verdict }
 import ../game
 import ./paper { Paper }
@@ -56,9 +57,15 @@ view Decision() {
       <figcaption>"The site as it now stands"</figcaption>
     </figure>
     <div class="row next-steps">
+      if @is_granted and game.case_index + 1 < cases.size {
+        <button class="primary" on.click={game.open_case(game.case_index + 1)}>
+          "Next: {cases[game.case_index + 1].name}"<Icon name={icons.arrow_right}/>
+        </button>
+      }
       <button class.primary={not @is_granted} on.click={game.start_over()}>
         <Icon name={icons.rotate_ccw}/>"Apply again"
       </button>
+      <button on.click={game.deal_again()}><Icon name={icons.shuffle}/>"New desk"</button>
       <button class="ghost end" on.click={Window.print()}>
         <Icon name={icons.printer}/>"Print"
       </button>

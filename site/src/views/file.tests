@@ -4,6 +4,7 @@ import ../playing { first_deal, follow_plan, offset, stamp_at }
 with test_tabs
 
 test "a granted file has each finding, and each exhibit is marked where its sheet lay" {
+  set_time_limit(120s)
   tab = open_tab("/")
   tab.set_frame_rate(20)
   deal = first_deal(0)

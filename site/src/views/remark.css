@@ -1,9 +1,5 @@
-.remark {
-  min-height: 2.8em;
-  margin: 12px 8px 0;
-  font: 1.06rem/1.4 var(--font-heading);
-  text-align: center;
-  text-wrap: balance;
-}
-
+.remarks { margin: 10px 8px 0; font: 1.1rem/1.3 var(--font-heading); text-align: center; }
+p { margin: 0; }
+.remark { font-weight: 700; }
+.advice { color: #dccfb4; font-style: italic; }
 strong { color: #ffb3a8; }

@@ -7,12 +7,15 @@ live is_hopeless = game.application.status() == :open
   and fewest_presses(game.forms, game.application.permits, game.now) > game.application.ink_left()
 
 pub view Remark() {
-  <p class="remark" role="status">
-    if game.application.entries.last() is some(entry) {
-      {remarks.summary(entry)}
-    } else {
-      {game.case.advice}
-    }
-    if @is_hopeless { <strong>" There isn’t enough ink left to finish."</strong> }
-  </p>
+  <div class="remarks">
+    <p class="remark" role="status">
+      if game.application.entries.last() is some(entry) {
+        {remarks.summary(entry)}
+      } else {
+        "A press marks every sheet beneath the stamp."
+      }
+      if @is_hopeless { <strong>" There isn’t enough ink left to finish."</strong> }
+    </p>
+    <p class="advice">{game.case.advice}</p>
+  </div>
 }

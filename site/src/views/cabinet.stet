@@ -1,0 +1,28 @@
+// The list of cases, with the seals that each has earned.
+import widgets/dialog
+import ../cases/cases { cases }
+import ../game
+import ../progress
+import ./seals { SealRow }
+
+pub view Cabinet() {
+  <dialog.Dialog aria-label="The filing cabinet" on.close={game.show(none)}>
+    <h2>"The filing cabinet"</h2>
+    <ol>
+      for index, case in cases key index {
+        <li>
+          <button
+            class="plain drawer"
+            aria-current={if index == game.case_index { "true" }}
+            on.click={game.open_case(index)}
+          >
+            <b>"{index + 1}. {case.name}"</b>
+            <small>"{case.forms.size} forms, ink for {case.ink}"</small>
+            <SealRow count={progress.best_seals(index)}/>
+          </button>
+        </li>
+      }
+    </ol>
+    <button on.click={game.show(none)}>"Close"</button>
+  </dialog.Dialog>
+}
