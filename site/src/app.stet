@@ -1,20 +1,30 @@
 import icons { Icon }
 import site
 import ./game
+import ./hand
+import ./keyboard
 import ./views/cabinet { Cabinet }
 import ./views/desk { Desk }
 import ./views/docket { Docket }
 import ./views/file { CaseFile }
+import ./views/guidance { Guidance }
 import ./views/remark { Remark }
 
 const config = site.Config { base: "./" }
 
 view Page() {
-  <div class="office light">
+  <div
+    class="office light"
+    on.keydown={keyboard.key_down(event)}
+    on.keyup={hand.release_arrow(event.key)}
+  >
     <header class="masthead">
       <h1>"In Triplicate"</h1>
       <button class="ghost" on.click={game.show(:cabinet)}>
         <Icon name={icons.archive}/><span class="label">"Cases"</span>
+      </button>
+      <button class="ghost" on.click={game.show(:guidance)}>
+        <Icon name={icons.book_open}/><span class="label">"How to play"</span>
       </button>
     </header>
     if game.is_reading_file {
@@ -26,5 +36,6 @@ view Page() {
       </main>
     }
     if game.overlay == :cabinet { <Cabinet/> }
+    if game.overlay == :guidance { <Guidance/> }
   </div>
 }

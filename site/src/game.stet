@@ -19,9 +19,19 @@ pub var now = 0
 pub var is_reading_file = false
 
 // Whatever is open over the desk, which stops the clock.
-pub type Overlay = cabinet
+pub type Overlay = cabinet | guidance
 pub var overlay: Overlay? = none
 
+pub table Pace | label: Str | speed: F64 {
+  slow         | "Slow"     | 0.5
+  normal       | "Normal"   | 1.0
+  fast         | "Fast"     | 2.5
+}
+
+pub var pace = Pace.normal
+pub var is_paused = false
+
+pub live is_running = @application.status() == :open and @overlay is none and not @is_paused
 pub live case = cases[@case_index]
 pub live application = @attempt.application
 pub live forms = @attempt.deal.paperwork.forms
@@ -57,18 +67,28 @@ fn begin(take fresh: Attempt) {
   @now = 0
   @is_reading_file = false
   @overlay = none
+  @is_paused = false
+  Window.focus("desk")
+}
+
+pub fn set_pace(wanted: Pace) { @pace = wanted }
+
+pub fn toggle_pause() {
+  @is_paused = not @is_paused and @application.status() == :open
 }
 
 pub fn show(wanted: Overlay?) { @overlay = wanted }
 
-// A press is judged at the time that was last drawn, so it lands on what the player saw.
+// A press is judged at the time that was last drawn, so it lands on what the player saw. While
+// the desk is paused, a press only sets it going again.
 pub fn stamp(point: Point) {
+  if @is_paused { return toggle_pause() }
   if not @attempt.stamp(Press { time: @now, point }) { return }
   progress.record(@case_index, @attempt.seals())
 }
 
 task run_clock {
-  run while @application.status() == :open and @overlay is none
+  run while @is_running
 
   var last_frame = await Window.next_frame()
 
@@ -78,7 +98,7 @@ task run_clock {
     frame = await Window.next_frame()
 
     // A hidden tab gets no frames, so a long gap counts as a short one.
-    owed += min(frame - last_frame, 100.0) / 1000.0 * F64(hour)
+    owed += min(frame - last_frame, 100.0) / 1000.0 * F64(hour) * @pace.speed
     last_frame = frame
     step = owed.to_int_clamped(0, hour)
     owed -= F64(step)

@@ -5,10 +5,14 @@ import ./rules/sheet { desk }
 
 pub var aim = Point { x: desk.right - 330, y: desk.bottom - 170 }
 
+var held_arrows = Set<Text>()
+
 // The event gives pixels on the screen, and the desk may be drawn at any size.
 pub fn follow(event: PointerEvent) {
-  x = event.x * F64(desk.width()) / event.width
-  y = event.y * F64(desk.height()) / event.height
+  move_to(event.x * F64(desk.width()) / event.width, event.y * F64(desk.height()) / event.height)
+}
+
+fn move_to(x: F64, y: F64) {
   @aim = Point {
     x: x.round().to_int_clamped(desk.left, desk.right),
     y: y.round().to_int_clamped(desk.top, desk.bottom),
@@ -19,4 +23,45 @@ pub fn press_at(event: PointerEvent) {
   if event.button != 0 { return }
   follow(event)
   game.stamp(@aim)
+}
+
+pub fn press_key(event: KeyEvent) {
+  if not event.repeat { game.stamp(@aim) }
+}
+
+pub fn hold_arrow(key: Str) { @held_arrows.add(key) }
+
+pub fn release_arrow(key: Str) { @held_arrows.swap_remove(key) }
+
+fn axis(backward: Str, forward: Str) -> F64 {
+  (if @held_arrows.has(forward) { 1.0 } else { 0.0 })
+    - (if @held_arrows.has(backward) { 1.0 } else { 0.0 })
+}
+
+// The stamp gathers speed, so a tap nudges it and a held key soon crosses the desk.
+task steer {
+  run while not @held_arrows.is_empty()
+
+  started = await Window.next_frame()
+  var last_frame = started
+  loop {
+    frame = await Window.next_frame()
+    units_a_second = min(450.0 + 3.0 * (frame - started), 1700.0)
+    distance = units_a_second * min(frame - last_frame, 100.0) / 1000.0
+    last_frame = frame
+    move_to(
+      F64(@aim.x) + distance * axis("ArrowLeft", "ArrowRight"),
+      F64(@aim.y) + distance * axis("ArrowUp", "ArrowDown"),
+    )
+  }
+}
+
+// A key that's let go in another window or in a dialog may never be reported.
+task release_arrows {
+  restart on game.overlay, game.is_reading_file
+
+  loop {
+    @held_arrows = Set<Text>()
+    await Window.wait_for(["blur"])
+  }
 }

@@ -5,7 +5,7 @@ import ./rules/deal { Deal }
 import ./rules/dealer
 import ./rules/office_time { hour }
 
-pub const desk = "#desk"
+pub const desk = "#surface"
 
 pub fn number(tab: BrowserTab, selector: Str, attribute: Str) -> Int {
   tab.attribute(css(selector), attribute)?.to_int() else panic("{selector} has no {attribute}")

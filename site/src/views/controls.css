@@ -1,1 +1,13 @@
-.controls { display: grid; grid-template-columns: 1fr 1fr; gap: 6px; padding-top: 10px; border-top: 1px dashed #0004; }
+.controls {
+  display: grid;
+  grid-template-columns: repeat(6, minmax(0, 1fr));
+  gap: 6px;
+  padding-top: 10px;
+  border-top: 1px dashed #0004;
+}
+
+.controls > button { grid-column: span 3; padding-inline: 6px; background: #e8dec5; }
+.controls > button:hover { background: #ddd0b0; }
+.controls > .pause { grid-column: span 2; }
+.segmented { grid-column: span 4; width: auto; background: #e8dec5; }
+.segmented button { flex: 1; padding-inline: 4px; }

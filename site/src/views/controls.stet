@@ -3,6 +3,20 @@ import ../game
 
 pub view Controls() {
   <div class="controls">
+    <div class="segmented" role="group" aria-label="Pace">
+      for pace in game.Pace.all {
+        <button aria-pressed={pace == game.pace} on.click={game.set_pace(pace)}>
+          {pace.label}
+        </button>
+      }
+    </div>
+    <button class="pause" on.click={game.toggle_pause()}>
+      if game.is_paused {
+        <Icon name={icons.play}/>"Resume"
+      } else {
+        <Icon name={icons.pause}/>"Pause"
+      }
+    </button>
     <button on.click={game.start_over()}><Icon name={icons.rotate_ccw}/>"Start over"</button>
     <button on.click={game.deal_again()}><Icon name={icons.shuffle}/>"New desk"</button>
   </div>

@@ -8,7 +8,23 @@
   box-shadow: inset 0 1px 0 #ffffff40, 0 14px 34px #0008;
 }
 
-#desk {
+.desk-frame:focus-visible { outline: 2px solid #e9d27a66; outline-offset: 2px; }
+
+.notice {
+  position: absolute;
+  inset: 24px 0 auto;
+  width: fit-content;
+  max-width: 90%;
+  margin: 0 auto;
+  padding: 8px 18px;
+  border-radius: 4px;
+  background: var(--ink);
+  font: 700 0.95rem var(--font-typed);
+  text-align: center;
+  pointer-events: none;
+}
+
+#surface {
   display: block;
   width: 100%;
   border-radius: 5px;

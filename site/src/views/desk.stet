@@ -11,12 +11,21 @@ import ./paper { Area, Impression, Paper, caption }
 import ./stamp { Stamp }
 
 pub view Desk() {
-  <div class="desk-frame">
+  <div
+    id="desk"
+    class="desk-frame"
+    role="application"
+    aria-label="The desk. The arrow keys move the stamp, and Space presses it."
+    tabindex="0"
+    autofocus
+    on.keydown.space.prevent={hand.press_key(event)}
+    on.keydown.enter.prevent={hand.press_key(event)}
+  >
     <svg
-      id="desk"
+      id="surface"
       viewBox="0 0 {desk.width()} {desk.height()}"
       role="img"
-      aria-label="The desk"
+      aria-label="Forms sliding on their tracks"
       on.pointermove={hand.follow(event)}
       on.pointerdown={hand.press_at(event)}
     >
@@ -28,6 +37,9 @@ pub view Desk() {
         <Callout entry={entry} key={entry.press.time}/>
       }
     </svg>
+    if game.is_paused {
+      <p class="notice">"Gone to lunch. Press the desk to carry on."</p>
+    }
   </div>
 }
 

@@ -1,0 +1,43 @@
+// The keys that work anywhere on the page.
+import widgets/shortcuts { Command }
+import ./game { Pace }
+import ./hand
+
+pub type Shortcut = pause | pace(Pace) | start_over | new_desk | cabinet | guidance
+
+pub const commands: List<Command<Shortcut>> = [
+  Command { id: :pause, label: "Pause", keys: "p" },
+  Command { id: :pace(:slow), label: "Slow pace", keys: "1" },
+  Command { id: :pace(:normal), label: "Normal pace", keys: "2" },
+  Command { id: :pace(:fast), label: "Fast pace", keys: "3" },
+  Command { id: :start_over, label: "Start over", keys: "r" },
+  Command { id: :new_desk, label: "New desk", keys: "n" },
+  Command { id: :cabinet, label: "Cases", keys: "c" },
+  Command { id: :guidance, label: "How to play", keys: "?" },
+]
+
+var listener = shortcuts.Listener()
+
+pub fn key_down(event: KeyEvent) {
+  // In the file, the arrows are left to scroll. With Alt or Meta, they're the browser's.
+  is_steering =
+    event.key.starts_with("Arrow") and not (game.is_reading_file or event.alt or event.meta)
+  if is_steering {
+    event.prevent_default()
+    Window.focus("desk")
+    hand.hold_arrow(event.key)
+  } else if not event.repeat and @listener.press(event, commands) is some(shortcut) {
+    run(shortcut)
+  }
+}
+
+fn run(shortcut: Shortcut) {
+  match shortcut {
+    :pause => game.toggle_pause()
+    :pace(pace) => game.set_pace(pace)
+    :start_over => game.start_over()
+    :new_desk => game.deal_again()
+    :cabinet => game.show(:cabinet)
+    :guidance => game.show(:guidance)
+  }
+}

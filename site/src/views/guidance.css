@@ -1,0 +1,13 @@
+.guidance { width: 40rem; }
+h2 { outline: none; }
+p { margin: 10px 0; }
+ul { display: grid; gap: 8px; margin: 14px 0; padding: 0; list-style: none; }
+li { display: grid; grid-template-columns: 46px 1fr; align-items: center; gap: 12px; margin: 0; }
+
+.swatch { height: 40px; border: 2px solid; font-size: 1.3rem; font-weight: 700; line-height: 36px; text-align: center; }
+.approve { color: var(--approve); background: #b0edc6; }
+.renew { color: var(--renew); background: #bcdaff; }
+.cancel { color: var(--cancel); background: #ffcac4; }
+.overlap { color: white; background: #f0d640; }
+
+.keys { margin: 14px 0; }

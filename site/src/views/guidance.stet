@@ -1,0 +1,44 @@
+// How to play.
+import widgets/dialog
+import widgets/shortcuts
+import ../game
+import ../keyboard
+
+pub view Guidance() {
+  <dialog.Dialog class="guidance" aria-label="How to play" on.close={game.show(none)}>
+    <h2 tabindex="-1" autofocus>"Guidance for applicants"</h2>
+    <p>
+      "Get the last permit on the list before your ink runs out. Click or tap the desk to stamp, or "
+      "steer with the arrow keys and press Space. A press marks every sheet beneath the stamp, and "
+      "the dot at its center decides the box."
+    </p>
+    <ul>
+      <Key kind="approve" sign="A" name="Approve.">
+        "Counts only if every permit that the form needs was valid before that press. Until then, the box is dashed."
+      </Key>
+      <Key kind="renew" sign="A" name="Renew.">
+        "Gives a permit its full time again, but only while it’s still valid."
+      </Key>
+      <Key kind="cancel" sign="✕" name="Cancel all.">
+        "Voids every permit, even from the bottom of the pile."
+      </Key>
+      <Key kind="overlap" sign="" name="Overlap.">
+        "Useful boxes turn gold where they cross. One press there does them all."
+      </Key>
+    </ul>
+    <p>
+      "An office hour lasts a second, and the desk repeats with each turn of the clock, so watch "
+      "before you start. The clerk has finished every desk that you’re dealt. Use no more presses "
+      "than the clerk did to earn three seals."
+    </p>
+    <shortcuts.Sheet class="keys wide-only" commands={keyboard.commands}/>
+    <button class="primary" on.click={game.show(none)}>"Understood"</button>
+  </dialog.Dialog>
+}
+
+view Key(kind: Literal, sign: Str, name: Str, children: view()) {
+  <li>
+    <span class="swatch {kind}" aria-hidden="true">{sign}</span>
+    <span><b>"{name} "</b>children()</span>
+  </li>
+}
