@@ -71,6 +71,10 @@ fn begin(take fresh: Attempt) {
   Window.focus("desk")
 }
 
+pub fn take_advice() {
+  if @application.status() == :open { @attempt.take_advice() }
+}
+
 pub fn set_pace(wanted: Pace) { @pace = wanted }
 
 pub fn toggle_pause() {

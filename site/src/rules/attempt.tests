@@ -12,3 +12,10 @@ fn seals_after(wasted: Int) -> Int {
 test "each press beyond the clerk's costs a seal, but a grant always keeps one" {
   expect List.filled_by(6, wasted => seals_after(wasted)) == [3, 2, 1, 1, 1, 0]
 }
+
+test "advice costs the third seal" {
+  paperwork = Paperwork { forms: [still_form(0, 0)], ink: 5 }
+  var attempt = Attempt(Deal.of(paperwork, [press(0, 100, 300)]) else panic("no deal"))
+  attempt.take_advice()
+  expect attempt.stamp(press(0, 100, 300)) and attempt.seals() == 2
+}

@@ -2,6 +2,7 @@
 // most promising lines after each press, so it can miss a way that exists.
 import ./application { Application }
 import ./chances { Chance, chances, leeway }
+import ./deal { finishes }
 import ./office_time { cycle, minute }
 import ./outlook { counts, fewest_presses, wanted }
 import ./paperwork { Form }
@@ -29,6 +30,21 @@ pub fn find_plan(application: Application, now: Int) -> List<Press>? {
   }
 
   none
+}
+
+// What to advise now. An earlier plan is kept for as long as the rest of it works, since a fresh
+// search wouldn't count on a press that's only moments away.
+pub fn advise(application: Application, now: Int, earlier: [Press]) -> List<Press>? {
+  claim if result is some(plan) { finishes(application, plan) }
+
+  ahead = earlier.filter(press => now <= press.time + leeway)
+  for skipped in reverse 0..ahead.size {
+    rest: List<Press> = ahead[skipped..]
+    if finishes(application, rest) { return rest }
+  }
+
+  fresh = try find_plan(application, now)
+  if finishes(application, fresh) { fresh } else { none }
 }
 
 // The best lines that are one press longer, and that the ink left after it could still finish.

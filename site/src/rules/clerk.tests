@@ -49,3 +49,13 @@ test "the clerk renews a permit that can't be approved again in time" {
   expect application.status() == :granted
   expect application.entries.count(entry => entry.marks[1]?.ruling == :renewed) == 1
 }
+
+test "advice keeps to a plan that still works, and finds another when a press is missed" {
+  forms = [still_form(0, 0), still_form(1000, 0, needs: [0])]
+  var application = Application(Paperwork { forms, ink: 3 })
+  plan: List<Press> = [press(5, 100, 300), press(6, 1100, 300)]
+  expect advise(application, 5 * hour, plan) == plan
+  expect (advise(application, 6 * hour, plan) else []).map(step => step.time / minute) == [450, 540]
+  expect application.stamp(press(3, 100, 300))
+  expect advise(application, 3 * hour, plan) == [plan[1]]
+}

@@ -19,10 +19,30 @@ pub fn Deal.of(paperwork: Paperwork, plan: List<Press>) -> Deal? {
 pub fn works(paperwork: Paperwork, plan: [Press]) -> Bool {
   claim if result { 1 <= plan.size <= paperwork.ink }
 
-  var application = Application(paperwork)
-  for press in plan {
+  finishes(Application(paperwork), plan)
+}
+
+pub fn finishes(start: Application, plan: [Press]) -> Bool {
+  claim if result { plan.size <= start.ink_left() }
+
+  // Nothing is won without stamping the goal's own approval box.
+  claim if result and start.status() != :granted {
+    plan.last() is some(last) and approves_goal(start.paperwork, last)
+  }
+
+  var application = start
+  for done, press in plan {
+    invariant application.paperwork == start.paperwork
+    invariant if application.status() == :granted and start.status() != :granted {
+      done > 0 and approves_goal(start.paperwork, plan[done - 1])
+    }
+
     if not application.stamp(press) { return false }
   }
 
   application.status() == :granted
+}
+
+spec fn approves_goal(paperwork: Paperwork, press: Press) -> Bool {
+  paperwork.forms[paperwork.goal()].sheet.box_at(:approve, press.time).has(press.point)
 }

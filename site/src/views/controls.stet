@@ -17,7 +17,16 @@ pub view Controls() {
         <Icon name={icons.pause}/>"Pause"
       }
     </button>
+    <button disabled={game.attempt.was_advised} on.click={ask_clerk()}>
+      <Icon name={icons.concierge_bell}/>"Ask the clerk"
+    </button>
     <button on.click={game.start_over()}><Icon name={icons.rotate_ccw}/>"Start over"</button>
     <button on.click={game.deal_again()}><Icon name={icons.shuffle}/>"New desk"</button>
   </div>
+}
+
+// The button is about to be disabled, so the keys go back to the desk.
+fn ask_clerk() {
+  game.take_advice()
+  Window.focus("desk")
 }

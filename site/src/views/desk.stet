@@ -1,4 +1,5 @@
 // The desk, with its rails and the sheets that slide along them.
+import ../advice
 import ../cases/case { letter }
 import ../cases/remarks
 import ../game
@@ -7,6 +8,7 @@ import ../rules/application { Entry }
 import ../rules/geometry { Rect }
 import ../rules/outlook { Highlight, highlights, overlaps }
 import ../rules/sheet { Sheet, desk }
+import ./chalk { ChalkRing }
 import ./paper { Area, Impression, Paper, caption }
 import ./stamp { Stamp }
 
@@ -32,6 +34,7 @@ pub view Desk() {
       <Blotter/>
       <Sheets/>
       <ShowThrough/>
+      if advice.next_press is some(press) { <ChalkRing press={press}/> }
       <Stamp/>
       if game.application.entries.last() is some(entry) {
         <Callout entry={entry} key={entry.press.time}/>

@@ -29,7 +29,7 @@ pub view Guidance() {
     <p>
       "An office hour lasts a second, and the desk repeats with each turn of the clock, so watch "
       "before you start. The clerk has finished every desk that you’re dealt. Use no more presses "
-      "than the clerk did to earn three seals."
+      "than the clerk did to earn three seals. Asking the clerk costs the third."
     </p>
     <shortcuts.Sheet class="keys wide-only" commands={keyboard.commands}/>
     <button class="primary" on.click={game.show(none)}>"Understood"</button>

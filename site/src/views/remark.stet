@@ -1,4 +1,6 @@
 // The line under the desk, which says what the last press did.
+import ../advice
+import ../cases/minutes { timestamp }
 import ../cases/remarks
 import ../game
 import ../rules/outlook { fewest_presses }
@@ -16,6 +18,13 @@ pub view Remark() {
       }
       if @is_hopeless { <strong>" There isn’t enough ink left to finish."</strong> }
     </p>
-    <p class="advice">{game.case.advice}</p>
+    <p class="advice" aria-live="polite">{tip()}</p>
   </div>
+}
+
+fn tip() -> Text {
+  if not advice.is_wanted { return game.case.advice }
+  press =
+    advice.next_press else return "The clerk can’t see a way from here, and suggests starting over."
+  "The clerk says to press in the chalk ring as it closes, on {timestamp(press.time)}."
 }

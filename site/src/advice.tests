@@ -1,0 +1,42 @@
+import test_tabs { BrowserTab, becomes_true, css, open_tab, wait }
+import ./playing { offset, stamp_at }
+
+with test_tabs
+
+fn obey(tab: BrowserTab) {
+  expect becomes_true(15s, () => tab.texts(css(".chalk text")) == ["now"])
+  stamp_at(tab, offset(tab, ".chalk"))
+}
+
+test "doing as the clerk says wins the last case, even after a wasted press, for two seals" {
+  set_time_limit(120s)
+  tab = open_tab("/?case=6")
+  tab.set_frame_rate(10)
+  stamp_at(tab, (5, 5))
+  tab.click("Ask the clerk")
+  for _ in 0..4 { obey(tab) }
+  wait(2s)
+  expect tab.is_visible("Granted") and tab.count(css(".seals .earned")) == 2
+}
+
+test "a missed ring moves on, and starting over sends the clerk away" {
+  tab = open_tab("/")
+  tab.press("a")
+  first = tab.texts(css(".advice"))
+  expect first[0].starts_with("The clerk says to press in the chalk ring")
+  wait(14s)
+  expect tab.texts(css(".advice")) != first and tab.count(css(".chalk")) == 1
+  tab.click("Start over")
+  expect tab.count(css(".chalk")) == 0 and not tab.is_disabled("Ask the clerk")
+}
+
+test "the clerk admits to seeing no way" {
+  tab = open_tab("/?case=2")
+  tab.press("a")
+  for _ in 0..2 {
+    tab.press("space")
+    wait(600ms)
+  }
+
+  expect tab.has_text(css(".advice"), "can’t see a way") and tab.count(css(".chalk")) == 0
+}

@@ -1,0 +1,25 @@
+import ../game
+import ../rules/chances { leeway }
+import ../rules/office_time { hour }
+import ../rules/sheet { Press, stamp_radius }
+
+// Where the clerk would press. An outer ring closes on it over the last three hours.
+pub view ChalkRing(press: Press) {
+  live wait = max(press.time - game.now, 0)
+
+  <g
+    class="chalk"
+    class.due={@wait <= leeway}
+    transform="translate({press.point.x} {press.point.y})"
+  >
+    for stroke in 0..2 {
+      <g class.edge={stroke == 0}>
+        <circle r={stamp_radius + 14}/>
+        <circle class="closing" r={stamp_radius + 14 + min(@wait, 3 * hour) * 70 / hour}/>
+      </g>
+    }
+    <text y="20">
+      if @wait <= leeway { "now" } else { "{@wait.ceil_div(hour)}" }
+    </text>
+  </g>
+}
