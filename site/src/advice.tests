@@ -21,7 +21,7 @@ test "doing as the clerk says wins the last case, even after a wasted press, for
 
 test "a missed ring moves on, and starting over sends the clerk away" {
   tab = open_tab("/")
-  tab.press("a")
+  tab.press("h")
   first = tab.texts(css(".advice"))
   expect first[0].starts_with("The clerk says to press in the chalk ring")
   wait(14s)
@@ -32,11 +32,28 @@ test "a missed ring moves on, and starting over sends the clerk away" {
 
 test "the clerk admits to seeing no way" {
   tab = open_tab("/?case=2")
-  tab.press("a")
+  tab.press("h")
   for _ in 0..2 {
     tab.press("space")
     wait(600ms)
   }
 
   expect tab.has_text(css(".advice"), "can’t see a way") and tab.count(css(".chalk")) == 0
+}
+
+test "the clerk finishes every case on screen, and hands back a clean desk and no seals" {
+  set_time_limit(120s)
+  number = each(1..=6)
+  tab = open_tab("/?case={number}")
+  tab.set_frame_rate(10)
+  tab.press("3")
+  tab.click("Watch the clerk")
+  ink = tab.texts(css(".ink-left"))
+  tab.press("space")
+  expect tab.texts(css(".ink-left")) == ink
+  expect becomes_true(30s, () => tab.count(css(".permits li.valid:last-child")) == 1)
+  wait(2s)
+  expect tab.count(css(".impression")) == 0 and tab.count(css(".notice")) == 0
+  tab.click("Cases")
+  expect tab.count(css(".earned")) == 0
 }

@@ -18,6 +18,9 @@ pub var now = 0
 
 pub var is_reading_file = false
 
+// While this is true, the clerk has the stamp and is playing the plan that came with the deal.
+pub var is_demonstrating = false
+
 // Whatever is open over the desk, which stops the clock.
 pub type Overlay = cabinet | guidance
 pub var overlay: Overlay? = none
@@ -62,17 +65,23 @@ fn lay_desk(index: Int, seed: Int) {
 // The same desk again, with clean forms.
 pub fn start_over() { begin(Attempt(@attempt.deal)) }
 
+pub fn demonstrate() {
+  start_over()
+  @is_demonstrating = true
+}
+
 fn begin(take fresh: Attempt) {
   @attempt = fresh
   @now = 0
   @is_reading_file = false
   @overlay = none
   @is_paused = false
+  @is_demonstrating = false
   Window.focus("desk")
 }
 
 pub fn take_advice() {
-  if @application.status() == :open { @attempt.take_advice() }
+  if @application.status() == :open and not @is_demonstrating { @attempt.take_advice() }
 }
 
 pub fn set_pace(wanted: Pace) { @pace = wanted }
@@ -87,7 +96,7 @@ pub fn show(wanted: Overlay?) { @overlay = wanted }
 // the desk is paused, a press only sets it going again.
 pub fn stamp(point: Point) {
   if @is_paused { return toggle_pause() }
-  if not @attempt.stamp(Press { time: @now, point }) { return }
+  if @is_demonstrating or not @attempt.stamp(Press { time: @now, point }) { return }
   progress.record(@case_index, @attempt.seals())
 }
 
@@ -106,14 +115,26 @@ task run_clock {
     last_frame = frame
     step = owed.to_int_clamped(0, hour)
     owed -= F64(step)
-    @now += step
+    advance_to(@now + step)
   }
 }
 
-// The last mark is left on show for a moment before the file is handed over.
+// The clock stops on the very second of each of the clerk's presses.
+fn advance_to(time: Int) {
+  @now = time
+  if @is_demonstrating
+      and @attempt.deal.plan.get(@application.entries.size) is some(press)
+      and press.time <= time {
+    @now = press.time
+    _ = @attempt.stamp(press)
+  }
+}
+
+// The last mark is left on show for a moment before the file is handed over. After the clerk's
+// turn there's no file, and the desk goes back to the player.
 task hand_over_file {
   run while @application.status() != :open
 
   await sleep(1500ms)
-  @is_reading_file = true
+  if @is_demonstrating { start_over() } else { @is_reading_file = true }
 }

@@ -1,11 +1,23 @@
 // Where the player is holding the stamp.
 import ./game
 import ./rules/geometry { Point }
-import ./rules/sheet { desk }
+import ./rules/office_time { hour }
+import ./rules/sheet { Press, desk }
 
-pub var aim = Point { x: desk.right - 330, y: desk.bottom - 170 }
+var aim = Point { x: desk.right - 330, y: desk.bottom - 170 }
 
 var held_arrows = Set<Text>()
+
+pub live position = if game.is_demonstrating { clerk_position() } else { @aim }
+
+// The clerk rests for a moment after a press, and then glides to the place of the next.
+fn clerk_position() -> Point {
+  last = game.application.entries.last()?.press else Press { time: 0, point: desk.center() }
+  next = game.attempt.deal.plan.get(game.application.entries.size) else return last.point
+  moving_for = (game.now - last.time - hour / 2).clamp(0, hour / 2)
+  way = next.point.minus(last.point)
+  last.point.plus(Point { x: way.x * moving_for / (hour / 2), y: way.y * moving_for / (hour / 2) })
+}
 
 // The event gives pixels on the screen, and the desk may be drawn at any size.
 pub fn follow(event: PointerEvent) {

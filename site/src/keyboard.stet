@@ -3,14 +3,23 @@ import widgets/shortcuts { Command }
 import ./game { Pace }
 import ./hand
 
-pub type Shortcut = pause | pace(Pace) | advice | start_over | new_desk | cabinet | guidance
+pub type Shortcut =
+  | pause
+  | pace(Pace)
+  | advice
+  | demonstration
+  | start_over
+  | new_desk
+  | cabinet
+  | guidance
 
 pub const commands: List<Command<Shortcut>> = [
   Command { id: :pause, label: "Pause", keys: "p" },
   Command { id: :pace(:slow), label: "Slow pace", keys: "1" },
   Command { id: :pace(:normal), label: "Normal pace", keys: "2" },
   Command { id: :pace(:fast), label: "Fast pace", keys: "3" },
-  Command { id: :advice, label: "Ask the clerk", keys: "a" },
+  Command { id: :advice, label: "Ask the clerk", keys: "h" },
+  Command { id: :demonstration, label: "Watch the clerk", keys: "v" },
   Command { id: :start_over, label: "Start over", keys: "r" },
   Command { id: :new_desk, label: "New desk", keys: "n" },
   Command { id: :cabinet, label: "Cases", keys: "c" },
@@ -37,6 +46,7 @@ fn run(shortcut: Shortcut) {
     :pause => game.toggle_pause()
     :pace(pace) => game.set_pace(pace)
     :advice => game.take_advice()
+    :demonstration => game.demonstrate()
     :start_over => game.start_over()
     :new_desk => game.deal_again()
     :cabinet => game.show(:cabinet)

@@ -17,9 +17,10 @@ pub view Controls() {
         <Icon name={icons.pause}/>"Pause"
       }
     </button>
-    <button disabled={game.attempt.was_advised} on.click={ask_clerk()}>
+    <button disabled={game.attempt.was_advised or game.is_demonstrating} on.click={ask_clerk()}>
       <Icon name={icons.concierge_bell}/>"Ask the clerk"
     </button>
+    <button on.click={game.demonstrate()}><Icon name={icons.eye}/>"Watch the clerk"</button>
     <button on.click={game.start_over()}><Icon name={icons.rotate_ccw}/>"Start over"</button>
     <button on.click={game.deal_again()}><Icon name={icons.shuffle}/>"New desk"</button>
   </div>

@@ -35,6 +35,8 @@
   cursor: none;
 }
 
+.watching #surface { cursor: default; }
+
 .groove { stroke: #0000004d; stroke-width: 26; stroke-linecap: round; }
 .rod { stroke: #b9974e; stroke-width: 7; }
 .rail circle { fill: var(--tint); stroke: #b9974e; stroke-width: 8; }

@@ -16,6 +16,7 @@ pub view Desk() {
   <div
     id="desk"
     class="desk-frame"
+    class.watching={game.is_demonstrating}
     role="application"
     aria-label="The desk. The arrow keys move the stamp, and Space presses it."
     tabindex="0"
@@ -42,6 +43,8 @@ pub view Desk() {
     </svg>
     if game.is_paused {
       <p class="notice">"Gone to lunch. Press the desk to carry on."</p>
+    } else if game.is_demonstrating {
+      <p class="notice">"The clerk has the stamp. Your turn is next."</p>
     }
   </div>
 }

@@ -8,7 +8,7 @@ import ../rules/sheet { Press, stamp_radius }
 type Prospect = idle | good | ruinous
 
 fn prospect() -> Prospect {
-  press = Press { time: game.now, point: hand.aim }
+  press = Press { time: game.now, point: hand.position }
   marks = marks_of(game.application.paperwork, game.application.permits, press)
   if marks.any(mark => mark?.ruling == :cancels) { return :ruinous }
   if marks.any(mark => mark?.ruling is some(:approved | :renewed)) { :good } else { :idle }
@@ -17,7 +17,7 @@ fn prospect() -> Prospect {
 pub view Stamp() {
   live presses = game.application.entries.size
 
-  <g class="stamp" transform="translate({hand.aim.x} {hand.aim.y})">
+  <g class="stamp" transform="translate({hand.position.x} {hand.position.y})">
     <g class="sight {prospect().name}" class.dry={not game.application.can_press(game.now)}>
       <circle class="halo" r={stamp_radius}/>
       <circle class="ring" r={stamp_radius}/>
