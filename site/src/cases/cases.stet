@@ -47,7 +47,7 @@ const shed = Case {
   meetings: [meeting(0, [0]), meeting(3, [1, 2]), meeting(5, [3])],
   layouts: plain,
   ink: 6,
-  first_seed: 1,
+  first_seed: 10,
 }
 
 const door = Case {
@@ -96,13 +96,13 @@ const door = Case {
   meetings: [meeting(0, [0]), meeting(3, [1, 2, 3]), meeting(5, [4])],
   layouts: plain,
   ink: 4,
-  first_seed: 1,
+  first_seed: 7,
 }
 
 const window = Case {
   name: "A window",
   story: "It is dark in the shed. Daylight is the property of the council.",
-  advice: "Permit A won’t last to the end. A blue box renews a permit that’s still valid, so catch A’s along with C.",
+  advice: "Start with A and B. A may not last, so catch its blue renewal box along with C’s green one.",
   happy_ending: "You may have a window. The view is of this office.",
   sad_ending: "The shed stays dark. Please do not get used to it, as that needs a permit.",
   forms: [
@@ -157,7 +157,7 @@ const window = Case {
   ],
   layouts: plain,
   ink: 5,
-  first_seed: 1,
+  first_seed: 8,
 }
 
 const cat = Case {
@@ -226,7 +226,7 @@ const cat = Case {
   ],
   layouts: mixed,
   ink: 6,
-  first_seed: 1,
+  first_seed: 7,
 }
 
 const tea = Case {
@@ -294,7 +294,7 @@ const tea = Case {
   ],
   layouts: mixed,
   ink: 6,
-  first_seed: 1,
+  first_seed: 6,
 }
 
 const peace = Case {
@@ -369,5 +369,5 @@ const peace = Case {
   ],
   layouts: traps,
   ink: 6,
-  first_seed: 1,
+  first_seed: 8,
 }

@@ -1,9 +1,9 @@
 import random
-import ../rules/chances { leeway, wobble }
+import ../rules/chances { chances, leeway, wobble }
 import ../rules/deal { Deal, works }
 import ../rules/dealer
 import ../rules/geometry { Point }
-import ../rules/office_time { hour }
+import ../rules/office_time { cycle, hour }
 import ../rules/sheet { Press, desk }
 
 fn deal_of(case: Case, seed: Int) -> Deal { dealer.deal(case.recipe(), seed) else panic("no deal") }
@@ -32,4 +32,15 @@ test "a plan still works for a hand that's a little early, late or wide at every
 
 test "after the first case, there isn't the ink to stamp the forms one at a time" {
   for case in cases[1..] { expect case.ink < case.forms.size }
+}
+
+test "every meeting that a case's advice tells of can be stamped, on any desk" {
+  case = cases[each(0..cases.size)]
+  found = chances(deal_of(case, each(12..20)).paperwork)
+  expect any opening in 0..12 {
+    case.meetings.all(meeting => {
+      time = (opening + meeting.hours) * hour % cycle
+      found.any(it => it.time == time and meeting.targets.all(target => it.targets.has(target)))
+    })
+  }
 }

@@ -3,7 +3,7 @@ import ./geometry { Point, Rect }
 import ./layout { Field }
 import ./office_time { cycle, minute }
 import ./paperwork { Paperwork }
-import ./sheet { Sheet }
+import ./sheet { Press, Sheet }
 
 // A chance still hits its boxes if the press is this early or late, and this far off.
 pub const leeway = 15 * minute
@@ -55,6 +55,11 @@ fn patches(paperwork: Paperwork, time: Int) -> List<Patch> {
 fn sure_area(sheet: Sheet, field: Field, time: Int) -> Rect? {
   early = try sheet.box_at(field, time - leeway).overlap(sheet.box_at(field, time))
   (try early.overlap(sheet.box_at(field, time + leeway))).grown(-wobble)
+}
+
+// Whether a press would keep clear of the sheet's cancellation box, even from an unsteady hand.
+pub fn is_clear(sheet: Sheet, press: Press) -> Bool {
+  not danger_area(sheet, press.time).has(press.point)
 }
 
 // The part of the desk that the cancellation box covers at any moment of the leeway.

@@ -2,14 +2,14 @@
 // dealt if the clerk, who isn't told of the meetings, can find a way through it.
 import random { Rng }
 import ./application { Application }
-import ./chances { Target, leeway }
+import ./chances { Target, is_clear, leeway }
 import ./clerk
 import ./deal { Deal }
 import ./geometry { Point }
 import ./layout { Field, Layout }
 import ./office_time { cycle, hour }
 import ./paperwork { Form, Paperwork }
-import ./sheet { Sheet, desk }
+import ./sheet { Press, Sheet, desk }
 import ./track { Track }
 
 // A form that has no sheet yet.
@@ -68,10 +68,12 @@ fn crowding(forms: List<Form>) -> Int {
 fn propose(recipe: Recipe, edit rng: Rng) -> List<Form>? {
   var sheets = Map<Size, Sheet>()
   var unused = List<Point>()
+  var presses = List<Press>()
   opening = rng.between(3, 6) * hour
   for meeting in recipe.meetings {
     time = opening + meeting.hours * hour
     point = meeting_point(meeting, sheets, time, edit rng)
+    presses.push(Press { time, point })
     for target in meeting.targets {
       if sheets.has(target.form) { continue }
 
@@ -83,6 +85,9 @@ fn propose(recipe: Recipe, edit rng: Rng) -> List<Form>? {
       sheets[target.form] = Sheet { layout, track }
     }
   }
+
+  // A case's advice tells of its meetings, so none may be spoiled by a box that cancels.
+  if sheets.any((_, sheet) => presses.any(press => not is_clear(sheet, press))) { return none }
 
   List.filled_by(recipe.blanks.size, index => {
     blank = recipe.blanks[index]
