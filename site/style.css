@@ -39,7 +39,7 @@ body { background: var(--wall); }
 
 /* The desk is as large as it can be while the whole office still fits the window. */
 .masthead, .counter {
-  width: min(100%, max(56rem, (100dvh - 140px) * 4 / 3 + 356px));
+  width: min(100%, max(48rem, (100dvh - 140px) * 4 / 3 + 356px));
   margin-inline: auto;
 }
 
@@ -61,6 +61,20 @@ dialog { background: var(--cream); color: var(--ink); }
 dialog h2 { font: 700 1.6rem var(--font-heading); }
 
 .counter { display: grid; grid-template-columns: minmax(0, 1fr) 336px; gap: 20px; align-items: start; }
+
+@media (max-width: 640px), (max-width: 1000px) and (orientation: portrait) {
+  :root { --desk-edge: 5px; }
+  .office { padding: 0 6px 24px; }
+  .counter { grid-template-columns: minmax(0, 1fr); gap: 6px; }
+  .masthead { height: 52px; gap: 0; padding-left: 6px; }
+}
+
+@media (max-width: 640px) {
+  .masthead h1 { font-size: 1.35rem; }
+
+  /* The buttons keep their names for a screen reader. */
+  .masthead .label { position: absolute; width: 1px; height: 1px; overflow: hidden; clip-path: inset(50%); }
+}
 
 @media print {
   body, .office { background: none; }

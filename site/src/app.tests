@@ -1,5 +1,6 @@
 import test_tabs { css, open_tab, wait }
-import ./playing { offset, stamp_at, stamp_box }
+import ./playing { box_middle, first_deal, number, offset, stamp_at, stamp_box }
+import ./rules/office_time { hour }
 
 with test_tabs
 
@@ -63,4 +64,40 @@ test "the red box cancels a permit, and the page says when the ink can't last" {
   stamp_box(tab, 0, "cancel")
   expect tab.texts(css(".standing"))[0] == "canceled, ready to approve"
   expect tab.has_text(css(".remark"), "There isn’t enough ink left to finish.")
+}
+
+test "the biggest case fits a phone's width and a laptop's height" {
+  tab = open_tab("/?case=6")
+  tab.resize(360, 740)
+  expect not tab.overflows_horizontally(css("html"))
+  tab.resize(1366, 700)
+  docket = tab.bounding_box(css(".docket"))
+  expect docket.y + docket.height <= 700.0
+}
+
+test "a finger stamps where it lands on a small desk" {
+  tab = open_tab("/")
+  tab.resize(390, 800)
+  (x, y) = box_middle(tab, 0, "approve")
+  tab.finger_down(css("#surface"), F64(x), F64(y))
+  tab.finger_up()
+  expect tab.texts(css(".remark")) == ["Approved A."] and tab.is_visible("Ink for 5 presses")
+}
+
+test "the ring says what a press would do, and gold shows where it would do two things" {
+  tab = open_tab("/?case=3")
+  tab.set_frame_rate(20)
+  (x, y) = box_middle(tab, 0, "cancel")
+  tab.point_at(css("#surface"), F64(x), F64(y))
+  expect tab.count(css(".sight.ruinous")) == 1 and tab.count(css(".sight.good")) == 0
+  press = first_deal(2).plan[0]
+  tab.point_at(css("#surface"), F64(press.point.x), F64(press.point.y))
+  wait(Duration.from_ms(press.time * 1000 / hour))
+  expect tab.texts(css(".sight.good .tally")) == ["×2"]
+  (left, top) = (number(tab, ".overlap", "x"), number(tab, ".overlap", "y"))
+  expect left <= press.point.x <= left + number(tab, ".overlap", "width")
+  expect top <= press.point.y <= top + number(tab, ".overlap", "height")
+  tab.press("space")
+  expect tab.texts(css(".remark")) == ["Approved A and B."]
+  expect tab.texts(css(".callout")) == ["In duplicate!"] and tab.count(css(".form-1 .carbon")) == 1
 }

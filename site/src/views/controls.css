@@ -11,3 +11,8 @@
 .controls > .pause { grid-column: span 2; }
 .segmented { grid-column: span 4; width: auto; background: #e8dec5; }
 .segmented button { flex: 1; padding-inline: 4px; }
+
+@media (max-height: 820px) and (pointer: fine) {
+  .controls { gap: 4px; padding-top: 7px; }
+  .controls > button { min-height: 28px; padding-block: 0; }
+}

@@ -12,14 +12,16 @@
 
 .notice {
   position: absolute;
-  inset: 24px 0 auto;
+  inset: -9px 0 auto;
   width: fit-content;
-  max-width: 90%;
+  max-width: 96%;
   margin: 0 auto;
-  padding: 8px 18px;
+  padding: 4px 14px;
   border-radius: 4px;
-  background: var(--ink);
-  font: 700 0.95rem var(--font-typed);
+  background: #fbec9a;
+  color: var(--ink);
+  box-shadow: 0 2px 6px #0008;
+  font: 700 clamp(0.7rem, 2.4vw, 0.95rem) var(--font-typed);
   text-align: center;
   pointer-events: none;
 }
@@ -50,7 +52,7 @@
 .lit.renew { color: var(--renew); --wash: #93c4ff; }
 .lit.cancel { color: var(--cancel); --wash: #ff9c92; }
 .lit-area { fill: var(--wash); fill-opacity: 0.66; stroke: currentColor; stroke-width: 8; }
-.lit.dangerous .lit-area { fill-opacity: 0.45; stroke-width: 4; }
+.lit.dangerous .lit-area { fill-opacity: 0.42; stroke-width: 4; }
 .lit.waiting .lit-area { fill-opacity: 0.12; stroke-width: 6; stroke-dasharray: 18 14; }
 .sign { font: 700 96px var(--font-sans); fill: currentColor; }
 .word { font: 700 29px var(--font-sans); fill: currentColor; }

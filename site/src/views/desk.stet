@@ -76,13 +76,19 @@ view Sheets() {
   }
 }
 
-// The boxes that matter are drawn again over the whole pile, so no sheet can hide one.
+// The boxes that matter are drawn again over the whole pile, so no sheet can hide one. The red ones
+// come last, since they overrule whatever they cross.
 view ShowThrough() {
   live shown = highlights(game.application, game.now)
 
-  for highlight in @shown key (highlight.form, highlight.field) { <LitBox highlight={highlight}/> }
+  for highlight in @shown if highlight.cue != :dangerous key highlight.form {
+    <LitBox highlight={highlight}/>
+  }
   for index, area in overlaps(game.forms, @shown, game.now) key index {
     <Area class="overlap" area={area}/>
+  }
+  for highlight in @shown if highlight.cue == :dangerous key highlight.form {
+    <LitBox highlight={highlight}/>
   }
 }
 
@@ -98,7 +104,11 @@ view LitBox(highlight: Highlight) {
     <text class="sign" x={@area.center().x} y={@area.center().y + 14}>
       if highlight.field == :cancel { "✕" } else { {letter(highlight.form)} }
     </text>
-    <text class="word" x={@area.center().x} y={@area.bottom - 18}>{caption(highlight.field)}</text>
+    if highlight.cue == :useful {
+      <text class="word" x={@area.center().x} y={@area.bottom - 18}>
+        {caption(highlight.field)}
+      </text>
+    }
   </Sliding>
 }
 

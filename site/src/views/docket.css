@@ -66,3 +66,22 @@ h2 { margin: 0; font: 700 1.7rem/1.1 var(--font-heading); }
 }
 
 .drops .spent { background: none; opacity: 0.35; }
+
+/* Eight forms have to fit beside the desk on a laptop. */
+@media (max-height: 820px) {
+  .docket { gap: 6px; padding: 8px 14px 12px; }
+  .clock { width: 54px; }
+  .permits { gap: 3px; }
+  .permits li { padding-block: 1px 4px; }
+  .time-left { height: 4px; }
+  .letter { line-height: 26px; }
+}
+
+@media (max-width: 640px) {
+  .docket { gap: 8px; margin-right: 8px; padding: 10px; }
+  .permits { grid-template-columns: 1fr 1fr; }
+  .permits li { grid-template-columns: 22px 1fr; column-gap: 6px; align-content: center; padding-inline: 4px; }
+  .letter { font-size: 0.95rem; line-height: 22px; }
+  .title { font-size: 0.85rem; line-height: 1.05; }
+  .standing { font: 0.72rem/1.3 var(--font-sans); }
+}

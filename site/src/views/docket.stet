@@ -16,10 +16,10 @@ pub view Docket() {
       <OfficeClock/>
     </header>
     <p class="story">{game.case.story}</p>
+    <Ink/>
     <ol class="permits">
       for index in 0..game.forms.size { <PermitRow index={index}/> }
     </ol>
-    <Ink/>
     <Controls/>
   </aside>
 }

@@ -23,7 +23,7 @@ pub view Guidance() {
         "Voids every permit, even from the bottom of the pile."
       </Key>
       <Key kind="overlap" sign="" name="Overlap.">
-        "Useful boxes turn gold where they cross. One press there does them all."
+        "Useful boxes turn gold where they cross. One press there does them all, unless a red box is there too."
       </Key>
     </ul>
     <p>
@@ -31,7 +31,7 @@ pub view Guidance() {
       "before you start. The clerk has finished every desk that you’re dealt. Use no more presses "
       "than the clerk did to earn three seals. Asking the clerk costs the third."
     </p>
-    <shortcuts.Sheet class="keys wide-only" commands={keyboard.commands}/>
+    <shortcuts.Sheet class="keys" commands={keyboard.commands}/>
     <button class="primary" on.click={game.show(none)}>"Understood"</button>
   </dialog.Dialog>
 }

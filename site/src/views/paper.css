@@ -8,6 +8,8 @@
 
 .printed { fill: none; stroke: var(--shade); stroke-width: 3; opacity: 0.7; }
 .caption { font: 700 29px var(--font-sans); fill: var(--shade); stroke: none; text-anchor: middle; }
+.printed.cancel { opacity: 1; }
+.cancel .caption { fill: #8c0f0a; }
 
 .impression { color: var(--stamp-ink); fill: currentColor; text-anchor: middle; opacity: 0.9; }
 .impression.carbon { color: #23407c; opacity: 0.72; }

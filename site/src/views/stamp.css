@@ -7,6 +7,7 @@
 .halo { stroke: white; stroke-width: 18; }
 .ring { stroke: var(--sight); stroke-width: 10; }
 .dot { fill: var(--sight); stroke: white; stroke-width: 4; }
+.tally { font: 700 76px var(--font-sans); text-anchor: end; fill: var(--sight); stroke: white; stroke-width: 16; paint-order: stroke; }
 
 /* The stamp is held up and to one side, so that it doesn't hide where it will land. */
 .tool { transform: translate(120px, -110px) rotate(18deg); opacity: 0.92; }

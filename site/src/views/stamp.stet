@@ -5,23 +5,28 @@ import ../rules/permit { marks_of }
 import ../rules/sheet { Press, stamp_radius }
 
 // What a press would do at this instant.
-type Prospect = idle | good | ruinous
+live marks = marks_of(game.application.paperwork, game.application.permits, Press {
+  time: game.now,
+  point: hand.position,
+})
 
-fn prospect() -> Prospect {
-  press = Press { time: game.now, point: hand.position }
-  marks = marks_of(game.application.paperwork, game.application.permits, press)
-  if marks.any(mark => mark?.ruling == :cancels) { return :ruinous }
-  if marks.any(mark => mark?.ruling is some(:approved | :renewed)) { :good } else { :idle }
-}
+live would_cancel = @marks.any(mark => mark?.ruling == :cancels)
+live would_count = @marks.count(mark => mark?.ruling is some(:approved | :renewed))
 
 pub view Stamp() {
   live presses = game.application.entries.size
 
   <g class="stamp" transform="translate({hand.position.x} {hand.position.y})">
-    <g class="sight {prospect().name}" class.dry={not game.application.can_press(game.now)}>
+    <g
+      class="sight"
+      class.good={@would_count > 0}
+      class.ruinous={@would_cancel}
+      class.dry={not game.application.can_press(game.now)}
+    >
       <circle class="halo" r={stamp_radius}/>
       <circle class="ring" r={stamp_radius}/>
       <circle class="dot" r="9"/>
+      if @would_count > 1 { <text class="tally" x="-70" y="-58">"×{@would_count}"</text> }
     </g>
     // A new key plays the animation again for each press.
     <g class="tool" class.struck={@presses > 0} key={@presses}><Handle/></g>
