@@ -54,7 +54,7 @@ body { background: var(--wall); }
   text-shadow: 2px 2px #e9c94c70, 4px 4px #ef8fa850;
 }
 
-.masthead button { color: var(--cream); }
+.masthead button { color: var(--cream); background: none; }
 .masthead button:hover { background: #ffffff1f; }
 
 dialog { background: var(--cream); color: var(--ink); }

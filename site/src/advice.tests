@@ -46,6 +46,7 @@ test "the clerk finishes every case on screen, and hands back a clean desk and n
   number = each(1..=6)
   tab = open_tab("/?case={number}")
   tab.set_frame_rate(10)
+  tab.click("Sound")  // In silence, this can run in the simulated browser, which is quicker.
   tab.press("3")
   tab.click("Watch the clerk")
   ink = tab.texts(css(".ink-left"))

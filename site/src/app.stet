@@ -3,6 +3,7 @@ import site
 import ./game
 import ./hand
 import ./keyboard
+import ./sound
 import ./views/cabinet { Cabinet }
 import ./views/desk { Desk }
 import ./views/docket { Docket }
@@ -25,6 +26,14 @@ view Page() {
       </button>
       <button class="ghost" on.click={game.show(:guidance)}>
         <Icon name={icons.book_open}/><span class="label">"How to play"</span>
+      </button>
+      <button
+        class="ghost icon"
+        aria-label="Sound"
+        aria-pressed={not sound.is_muted}
+        on.click={sound.toggle()}
+      >
+        <Icon name={if sound.is_muted { icons.volume_x } else { icons.volume_2 }}/>
       </button>
     </header>
     if game.is_reading_file {

@@ -101,3 +101,13 @@ test "the ring says what a press would do, and gold shows where it would do two 
   expect tab.texts(css(".remark")) == ["Approved A and B."]
   expect tab.texts(css(".callout")) == ["In duplicate!"] and tab.count(css(".form-1 .carbon")) == 1
 }
+
+test "the sound stays off after a reload, and the stamp still works" {
+  tab = open_tab("/")
+  expect tab.attribute("Sound", "aria-pressed") == "true"
+  tab.click("Sound")
+  tab.reload()
+  expect tab.attribute("Sound", "aria-pressed") == "false"
+  tab.press("space")
+  expect tab.is_visible("Ink for 5 presses")
+}

@@ -7,6 +7,7 @@ import ./rules/dealer
 import ./rules/geometry { Point }
 import ./rules/office_time { hour }
 import ./rules/sheet { Press }
+import ./sound
 
 const seeds = 1_000_000
 
@@ -96,8 +97,14 @@ pub fn show(wanted: Overlay?) { @overlay = wanted }
 // the desk is paused, a press only sets it going again.
 pub fn stamp(point: Point) {
   if @is_paused { return toggle_pause() }
-  if @is_demonstrating or not @attempt.stamp(Press { time: @now, point }) { return }
+  if @is_demonstrating or not bring_down(Press { time: @now, point }) { return }
   progress.record(@case_index, @attempt.seals())
+}
+
+fn bring_down(press: Press) -> Bool {
+  has_landed = @attempt.stamp(press)
+  if has_landed and @attempt.application.entries.last() is some(entry) { sound.play_press(entry) }
+  has_landed
 }
 
 task run_clock {
@@ -126,7 +133,7 @@ fn advance_to(time: Int) {
       and @attempt.deal.plan.get(@application.entries.size) is some(press)
       and press.time <= time {
     @now = press.time
-    _ = @attempt.stamp(press)
+    _ = bring_down(press)
   }
 }
 
