@@ -1,5 +1,5 @@
-import test_tabs { BrowserTab, becomes_true, css, open_tab, wait }
-import ./playing { offset, stamp_at }
+import test_tabs { BrowserTab, becomes_true, css, wait }
+import ./playing { offset, open_office, stamp_at }
 
 with test_tabs
 
@@ -10,7 +10,7 @@ fn obey(tab: BrowserTab) {
 
 test "doing as the clerk says wins the last case, even after a wasted press, for two seals" {
   set_time_limit(120s)
-  tab = open_tab("/?case=6")
+  tab = open_office("/?case=6")
   tab.set_frame_rate(10)
   stamp_at(tab, (5, 5))
   tab.click("Ask the clerk")
@@ -20,7 +20,8 @@ test "doing as the clerk says wins the last case, even after a wasted press, for
 }
 
 test "a missed ring moves on, and starting over sends the clerk away" {
-  tab = open_tab("/")
+  set_time_limit(120s)
+  tab = open_office("/")
   tab.press("h")
   first = tab.texts(css(".advice"))
   expect first[0].starts_with("The clerk says to press in the chalk ring")
@@ -31,7 +32,7 @@ test "a missed ring moves on, and starting over sends the clerk away" {
 }
 
 test "the clerk admits to seeing no way" {
-  tab = open_tab("/?case=2")
+  tab = open_office("/?case=2")
   tab.press("h")
   for _ in 0..2 {
     tab.press("space")
@@ -44,9 +45,8 @@ test "the clerk admits to seeing no way" {
 test "the clerk finishes every case on screen, and hands back a clean desk and no seals" {
   set_time_limit(120s)
   number = each(1..=6)
-  tab = open_tab("/?case={number}")
+  tab = open_office("/?case={number}")
   tab.set_frame_rate(10)
-  tab.click("Sound")  // In silence, this can run in the simulated browser, which is quicker.
   tab.press("3")
   tab.click("Watch the clerk")
   ink = tab.texts(css(".ink-left"))

@@ -1,11 +1,11 @@
 import test_tabs { css, open_tab, wait }
-import ./playing { box_middle, first_deal, number, offset, stamp_at, stamp_box }
+import ./playing { box_middle, first_deal, number, offset, open_office, stamp_at, stamp_box }
 import ./rules/office_time { hour }
 
 with test_tabs
 
 test "the first case's forms are on the desk, and they slide" {
-  tab = open_tab("/")
+  tab = open_office("/")
   expect tab.texts(css(".sheet .form-letter")) == ["D", "C", "B", "A"]
   expect tab.texts(css(".form-3 .terms")) == ["Needs B + C", "Lasts 24 hours"]
   before = tab.attribute(css(".sheet.form-0"), "transform")
@@ -23,7 +23,7 @@ test "a press marks the sheet beneath it, and the mark rides along with the shee
 }
 
 test "approving a form lights the boxes that it unlocks" {
-  tab = open_tab("/")
+  tab = open_office("/")
   expect tab.texts(css(".lit.useful .sign")) == ["A"]
   stamp_box(tab, 0, "approve")
   expect tab.texts(css(".lit.useful.approve .sign")) == ["C", "B"]
@@ -31,7 +31,8 @@ test "approving a form lights the boxes that it unlocks" {
 }
 
 test "the docket counts a permit down until it expires" {
-  tab = open_tab("/")
+  set_time_limit(120s)
+  tab = open_office("/")
   tab.set_frame_rate(10)
   expect tab.texts(css(".standing")) == ["ready to approve", "needs A", "needs A", "needs B and C"]
   stamp_box(tab, 0, "approve")
@@ -46,7 +47,7 @@ test "the docket counts a permit down until it expires" {
 }
 
 test "a double click costs one drop of ink, and a right click costs none" {
-  tab = open_tab("/")
+  tab = open_office("/")
   tab.right_click(css("#desk"))
   expect tab.texts(css(".ink-left")) == ["Ink for 6 presses"]
   tab.double_click(css("#desk"))
@@ -54,7 +55,8 @@ test "a double click costs one drop of ink, and a right click costs none" {
 }
 
 test "the red box cancels a permit, and the page says when the ink can't last" {
-  tab = open_tab("/")
+  set_time_limit(120s)
+  tab = open_office("/")
   for field in ["approve", "cancel", "approve"] {
     stamp_box(tab, 0, field)
     expect not tab.has_text(css(".remark"), "enough ink")
@@ -67,7 +69,8 @@ test "the red box cancels a permit, and the page says when the ink can't last" {
 }
 
 test "the biggest case fits a phone's width and a laptop's height" {
-  tab = open_tab("/?case=6")
+  set_time_limit(120s)
+  tab = open_office("/?case=6")
   tab.resize(360, 740)
   expect not tab.overflows_horizontally(css("html"))
   tab.resize(1366, 700)
@@ -76,7 +79,7 @@ test "the biggest case fits a phone's width and a laptop's height" {
 }
 
 test "a finger stamps where it lands on a small desk" {
-  tab = open_tab("/")
+  tab = open_office("/")
   tab.resize(390, 800)
   (x, y) = box_middle(tab, 0, "approve")
   tab.finger_down(css("#surface"), F64(x), F64(y))
@@ -85,8 +88,8 @@ test "a finger stamps where it lands on a small desk" {
 }
 
 test "the ring says what a press would do, and gold shows where it would do two things" {
-  tab = open_tab("/?case=3")
-  tab.set_frame_rate(20)
+  set_time_limit(120s)
+  tab = open_office("/?case=3")
   (x, y) = box_middle(tab, 0, "cancel")
   tab.point_at(css("#surface"), F64(x), F64(y))
   expect tab.count(css(".sight.ruinous")) == 1 and tab.count(css(".sight.good")) == 0

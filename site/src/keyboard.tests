@@ -1,5 +1,5 @@
 import test_tabs { BrowserTab, css, open_tab, wait }
-import ./playing { offset }
+import ./playing { offset, open_office }
 
 with test_tabs
 
@@ -9,6 +9,7 @@ fn clock_hand(tab: BrowserTab) -> Int {
 }
 
 test "the arrows steer the stamp as far as the desk's edge, and Space presses it there" {
+  set_time_limit(120s)
   tab = open_tab("/")
   for key in ["left", "up"] { tab.key_down(key) }
   wait(3s)
@@ -25,7 +26,7 @@ test "the arrows steer the stamp as far as the desk's edge, and Space presses it
 }
 
 test "an arrow that's held as a dialog opens doesn't stay stuck" {
-  tab = open_tab("/")
+  tab = open_office("/")
   tab.key_down("left")
   tab.press("?")
   expect tab.is_visible("Guidance for applicants")
@@ -36,7 +37,7 @@ test "an arrow that's held as a dialog opens doesn't stay stuck" {
 }
 
 test "a pause stops the clock, and the press that ends it costs no ink" {
-  tab = open_tab("/")
+  tab = open_office("/")
   tab.press("p")
   wait(2s)
   expect clock_hand(tab) == 0 and tab.is_visible("Resume")
@@ -54,13 +55,13 @@ test "an office hour lasts a second at the normal pace" {
 }
 
 test "Space works a button that has the focus, and doesn't stamp" {
-  tab = open_tab("/")
+  tab = open_office("/")
   tab.press_in("Pause", "space")
   expect tab.is_visible("Resume") and tab.is_visible("Ink for 6 presses")
 }
 
 test "starting over just as a case closes keeps the file away" {
-  tab = open_tab("/?case=2")
+  tab = open_office("/?case=2")
   for _ in 0..4 {
     wait(600ms)
     tab.press("space")

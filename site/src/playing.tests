@@ -1,11 +1,19 @@
 // Helpers that play the page as a person would, by what it draws and not by what the rules know.
-import test_tabs { BrowserTab, css, wait }
+import test_tabs { BrowserTab, css, open_tab, wait }
 import ./cases/cases { cases }
 import ./rules/deal { Deal }
 import ./rules/dealer
 import ./rules/office_time { hour }
 
 pub const desk = "#surface"
+
+// Opens the page without sound, which the simulated browser lacks, and with fewer frames to run.
+pub fn open_office(address: Str) -> BrowserTab {
+  tab = open_tab(address)
+  tab.store(:local, "in-triplicate.muted", "true")
+  tab.set_frame_rate(20)
+  tab
+}
 
 pub fn number(tab: BrowserTab, selector: Str, attribute: Str) -> Int {
   tab.attribute(css(selector), attribute)?.to_int() else panic("{selector} has no {attribute}")

@@ -1,5 +1,5 @@
 import test_tabs { BrowserTab, css, open_tab, wait }
-import ./playing { first_deal, follow_plan, offset, stamp_at }
+import ./playing { first_deal, follow_plan, offset, open_office, stamp_at }
 
 with test_tabs
 
@@ -14,8 +14,7 @@ fn seals_in_cabinet(tab: BrowserTab, case: Int) -> Int {
 
 test "a grant is remembered, a worse result doesn't replace it, and a return visit moves on" {
   set_time_limit(120s)
-  tab = open_tab("/")
-  tab.set_frame_rate(20)
+  tab = open_office("/")
   follow_plan(tab, first_deal(0))
   wait(2s)
   tab.click("Apply again")
@@ -30,7 +29,7 @@ test "a grant is remembered, a worse result doesn't replace it, and a return vis
 }
 
 test "a new desk has new tracks, and its address brings the same ones back" {
-  tab = open_tab("/?case=3")
+  tab = open_office("/?case=3")
   expect heading(tab) == ["A window"]
   first = tab.attribute(css(".rail.tint-0 .rod"), "x1")
   tab.click("New desk")
@@ -50,7 +49,7 @@ test "a damaged address or save still gives a desk" {
 }
 
 test "the cabinet stops the clock, and opens any case" {
-  tab = open_tab("/")
+  tab = open_office("/")
   tab.click("Cases")
   before = offset(tab, ".sheet.form-0")
   wait(1s)

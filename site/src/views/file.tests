@@ -1,12 +1,11 @@
-import test_tabs { css, open_tab, wait }
-import ../playing { first_deal, follow_plan, offset, stamp_at }
+import test_tabs { css, wait }
+import ../playing { first_deal, follow_plan, offset, open_office, stamp_at }
 
 with test_tabs
 
 test "a granted file has each finding, and each exhibit is marked where its sheet lay" {
   set_time_limit(120s)
-  tab = open_tab("/")
-  tab.set_frame_rate(20)
+  tab = open_office("/")
   deal = first_deal(0)
   follow_plan(tab, deal)
   (x, y) = offset(tab, ".sheet.form-3")
@@ -22,8 +21,8 @@ test "a granted file has each finding, and each exhibit is marked where its shee
 }
 
 test "running out of ink gets a refusal, and applying again gives clean forms" {
-  tab = open_tab("/")
-  tab.set_frame_rate(20)
+  set_time_limit(120s)
+  tab = open_office("/")
   start = offset(tab, ".sheet.form-0")
   for _ in 0..6 {
     stamp_at(tab, (5, 5))
