@@ -42,6 +42,7 @@ test "the docket counts a permit down until it expires" {
   wait(9500ms)
   expect tab.texts(css(".standing"))[..3]
     == ["valid for 9 hours", "ready to approve", "ready to approve"]
+  expect tab.attribute(css(".valid .time-left"), "style")?.contains("width: 47.") == true
   wait(9s)
   expect tab.texts(css(".standing"))[..2] == ["expired, ready to approve", "needs A"]
 }
@@ -113,4 +114,37 @@ test "the sound stays off after a reload, and the stamp still works" {
   expect tab.attribute("Sound", "aria-pressed") == "false"
   tab.press("space")
   expect tab.is_visible("Ink for 5 presses")
+}
+
+test "clicking about at random never breaks the page" {
+  set_time_limit(180s)
+  open_office("/?case=2").run_random_steps(40)
+}
+
+test "every sheet beneath a press is marked where it was drawn, and no other is" {
+  set_time_limit(120s)
+  tab = open_office("/?case=6")
+  var marks = 0
+  for press, point in [(1000, 900), (1300, 1100), (800, 700), (1500, 800)] {
+    wait(1700ms)
+    corners = List.filled_by(8, form => offset(tab, ".sheet.form-{form}"))
+    before = List.filled_by(8, form => tab.count(css(".form-{form} .impression")))
+    stamp_at(tab, point)
+    for form, corner in corners {
+      (x, y) = (point.0 - corner.0, point.1 - corner.1)
+      past_x = max(max(-x, x - number(tab, ".form-{form} .stock", "width")), 0)
+      past_y = max(max(-y, y - number(tab, ".form-{form} .stock", "height")), 0)
+      if past_x * past_x + past_y * past_y > 62 * 62 {
+        expect tab.count(css(".form-{form} .impression")) == before[form]
+        continue
+      }
+
+      marks += 1
+      newest = ".form-{form} .impression:last-child"
+      expect tab.texts(css("{newest} .serial")) == ["{press + 1}"]
+      expect offset(tab, newest) == (x, y)
+    }
+  }
+
+  expect marks >= 8
 }

@@ -60,3 +60,11 @@ test "the cabinet stops the clock, and opens any case" {
   tab.click(css("dialog li:nth-child(1) button"))
   expect tab.count(css(".sheet")) == 4 and tab.count(css("dialog")) == 0
 }
+
+test "the keys work the stamp straight after a case is chosen" {
+  tab = open_office("/")
+  tab.click("Cases")
+  tab.click(css("dialog li:nth-child(2) button"))
+  tab.press("space")
+  expect tab.is_visible("Ink for 3 presses")
+}

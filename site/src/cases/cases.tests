@@ -1,9 +1,11 @@
 import random
+import ../rules/application { Application }
 import ../rules/chances { chances, leeway, wobble }
 import ../rules/deal { Deal, works }
 import ../rules/dealer
 import ../rules/geometry { Point }
 import ../rules/office_time { cycle, hour }
+import ../rules/outlook { fewest_presses }
 import ../rules/sheet { Press, desk }
 
 fn deal_of(case: Case, seed: Int) -> Deal { dealer.deal(case.recipe(), seed) else panic("no deal") }
@@ -42,5 +44,15 @@ test "every meeting that a case's advice tells of can be stamped, on any desk" {
       time = (opening + meeting.hours) * hour % cycle
       found.any(it => it.time == time and meeting.targets.all(target => it.targets.has(target)))
     })
+  }
+}
+
+test "an application isn't called hopeless while a plan can still finish it" {
+  deal = deal_of(cases[each(0..cases.size)], each(20..24))
+  var application = Application(deal.paperwork)
+  for done, press in deal.plan {
+    needed = fewest_presses(deal.paperwork.forms, application.permits, press.time)
+    expect 1 <= needed <= deal.plan.size - done
+    expect application.stamp(press)
   }
 }
