@@ -1,5 +1,8 @@
 import test_tabs { css, open_tab, wait }
-import ./playing { box_middle, first_deal, number, offset, open_office, stamp_at, stamp_box }
+import ./playing {
+  box_middle, drawn_area, first_deal, number, offset, open_office, stamp_at, stamp_box,
+}
+import ./rules/layout { Field }
 import ./rules/office_time { hour }
 
 with test_tabs
@@ -35,6 +38,7 @@ test "the docket counts a permit down until it expires" {
   tab = open_office("/")
   tab.set_frame_rate(10)
   expect tab.texts(css(".standing")) == ["ready to approve", "needs A", "needs A", "needs B and C"]
+  expect tab.is_visible("The clerk does it in 3.")
   stamp_box(tab, 0, "approve")
   expect tab.texts(css(".remark")) == ["Approved A."]
   expect tab.texts(css(".ink-left")) == ["Ink for 5 presses"]
@@ -147,4 +151,18 @@ test "every sheet beneath a press is marked where it was drawn, and no other is"
   }
 
   expect marks >= 8
+}
+
+test "every box is printed and lit just where the rules look for it" {
+  tab = open_office("/?case=6")
+  tab.press("r")
+  for index, form in first_deal(5).paperwork.forms {
+    for field in Field.all {
+      area = form.sheet.box_at(field, 0)
+      expect drawn_area(tab, ".sheet.form-{index}", ".printed.{field.name} rect") == area
+      if field != :renew {
+        expect drawn_area(tab, ".lit.form-{index}.{field.name}", "rect") == area
+      }
+    }
+  }
 }

@@ -72,3 +72,11 @@ test "starting over just as a case closes keeps the file away" {
   wait(3s)
   expect tab.count(css(".file")) == 0 and tab.is_visible("Ink for 4 presses")
 }
+
+test "holding Space down presses only once" {
+  tab = open_office("/")
+  tab.key_down("space")
+  wait(1s)
+  tab.key_repeat("space")
+  expect tab.is_visible("Ink for 5 presses")
+}

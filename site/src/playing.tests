@@ -3,6 +3,7 @@ import test_tabs { BrowserTab, css, open_tab, wait }
 import ./cases/cases { cases }
 import ./rules/deal { Deal }
 import ./rules/dealer
+import ./rules/geometry { Rect, rect }
 import ./rules/office_time { hour }
 
 pub const desk = "#surface"
@@ -33,12 +34,8 @@ pub fn offset(tab: BrowserTab, selector: Str) -> (Int, Int) {
 
 // The middle of a printed box, on the desk.
 pub fn box_middle(tab: BrowserTab, form: Int, field: Str) -> (Int, Int) {
-  (x, y) = offset(tab, ".sheet.form-{form}")
-  box = ".sheet.form-{form} .printed.{field} rect"
-  (
-    x + number(tab, box, "x") + number(tab, box, "width") / 2,
-    y + number(tab, box, "y") + number(tab, box, "height") / 2,
-  )
+  middle = drawn_area(tab, ".sheet.form-{form}", ".printed.{field} rect").center()
+  (middle.x, middle.y)
 }
 
 pub fn stamp_at(tab: BrowserTab, point: (Int, Int)) {
@@ -63,4 +60,16 @@ pub fn follow_plan(tab: BrowserTab, deal: Deal) {
     time = press.time
     stamp_at(tab, (press.point.x, press.point.y))
   }
+}
+
+// Where a <rect> lies on the desk, given the group that carries it.
+pub fn drawn_area(tab: BrowserTab, group: Str, shape: Str) -> Rect {
+  (x, y) = offset(tab, group)
+  selector = "{group} {shape}"
+  rect(
+    x + number(tab, selector, "x"),
+    y + number(tab, selector, "y"),
+    number(tab, selector, "width"),
+    number(tab, selector, "height"),
+  )
 }

@@ -37,3 +37,20 @@ test "running out of ink gets a refusal, and applying again gives clean forms" {
   expect tab.is_visible("Ink for 6 presses") and tab.count(css(".impression")) == 0
   expect offset(tab, ".sheet.form-0") == start
 }
+
+test "the minutes name each form that counted, and a renewal is a useful mark" {
+  set_time_limit(120s)
+  tab = open_office("/?case=3")
+  follow_plan(tab, first_deal(2))
+  wait(2s)
+  expect tab.texts(css(".note:has(.approved, .renewed) .form-name")) == [
+    "Proof of Having Eyes",
+    "Declaration of Darkness",
+    "Proof of Having Eyes",
+    "Lease of Daylight",
+    "Consent of the View",
+    "Permit for a Hole",
+    "Permit for a Window",
+  ]
+  expect tab.count(css(".verdict.renewed")) == 1 and tab.texts(css(".figures dd"))[3] == "7"
+}
