@@ -1,5 +1,6 @@
 .desk-frame {
   position: relative;
+  container-type: inline-size;
   padding: var(--desk-edge);
   border-radius: 14px;
   background:
@@ -21,7 +22,7 @@
   background: #fbec9a;
   color: var(--ink);
   box-shadow: 0 2px 6px #0008;
-  font: 700 clamp(0.7rem, 2.4vw, 0.95rem) var(--font-typed);
+  font: 700 clamp(0.7rem, 2.8cqw, 0.95rem) var(--font-typed);
   text-align: center;
   pointer-events: none;
 }

@@ -78,6 +78,8 @@ h4 { margin: 0; font: 700 1rem/1.5rem var(--font-typed); }
 @media (max-width: 700px) {
   .decision, .minutes li { grid-template-columns: minmax(0, 1fr); }
   figure { order: 1; justify-self: center; width: 230px; }
+  .spread { gap: 12px; }
+  .exhibit { zoom: 0.8; }
 }
 
 @media (prefers-reduced-motion: reduce) { .file { animation: none; } }
