@@ -58,3 +58,16 @@ test "the clerk finishes every case on screen, and hands back a clean desk and n
   tab.click("Cases")
   expect tab.count(css(".earned")) == 0
 }
+
+test "a dialog that's opened as the clerk finishes stays open" {
+  set_time_limit(120s)
+  tab = open_office("/")
+  tab.press("3")
+  tab.press("v")
+  expect becomes_true(30s, () => tab.count(css(".permits li.valid:last-child")) == 1)
+  tab.click("How to play")
+  wait(3s)
+  tab.click("Understood")
+  wait(2s)
+  expect tab.is_visible("Ink for 6 presses")
+}

@@ -140,7 +140,7 @@ fn advance_to(time: Int) {
 // The last mark is left on show for a moment before the file is handed over. After the clerk's
 // turn there's no file, and the desk goes back to the player.
 task hand_over_file {
-  run while @application.status() != :open
+  run while @application.status() != :open and @overlay is none
 
   await sleep(1500ms)
   if @is_demonstrating { start_over() } else { @is_reading_file = true }
