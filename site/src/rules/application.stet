@@ -2,7 +2,9 @@
 import ./layout { Field }
 import ./office_time { minute }
 import ./paperwork { Paperwork }
-import ./permit { Mark, Permit, Ruling, marks_of, permits_after }
+import ./permit {
+  Mark, Permit, Ruling, are_carried_out, are_fair, is_canceling, marks_of, permits_after,
+}
 import ./sheet { Press }
 
 // The stamp goes back to its pad after a press, so a double click doesn't cost twice the ink.
@@ -14,6 +16,13 @@ pub type Status = open | granted | out_of_ink
 pub data Entry { press: Press, before: List<Permit>, marks: List<Mark?> }
 
 pub fn Entry.forms_ruled(self, ruling: Ruling) -> List<Size> {
+  claim every form in result { form < @marks.size and @marks[form]?.ruling == ruling }
+  claim every form, mark in @marks {
+    if mark?.ruling == ruling { result.has(form) }
+  }
+
+  claim result.size == @marks.count(mark => mark?.ruling == ruling)
+
   var forms = List<Size>()
   for form, mark in @marks {
     if mark?.ruling == ruling { forms.push(form) }
@@ -25,7 +34,11 @@ pub fn Entry.forms_ruled(self, ruling: Ruling) -> List<Size> {
 pub fn Entry.has(self, ruling: Ruling) -> Bool { @marks.any(mark => mark?.ruling == ruling) }
 
 // How many permits the press approved or renewed.
-pub fn Entry.successes(self) -> Int { @forms_ruled(:approved).size + @forms_ruled(:renewed).size }
+pub fn Entry.successes(self) -> Int {
+  claim result == @marks.count(mark => mark?.ruling is some(:approved | :renewed))
+
+  @forms_ruled(:approved).size + @forms_ruled(:renewed).size
+}
 
 pub type Application {
   pub readonly paperwork: Paperwork,
@@ -40,6 +53,19 @@ pub type Application {
       entry.marks[index]?.spot == form.sheet.mark(entry.press)
     }
   }
+  // Every ruling on record is the one that its press deserved.
+  claim every entry in @entries { are_fair(entry.marks, @paperwork, entry.before, entry.press) }
+  // The record accounts for the permits: there were none at first, and each entry's rulings turn
+  // its `before` into the next one's, or into the permits of today.
+  claim every permit in permits_before(@entries, 0, @permits) { permit == :unissued }
+  claim every number, entry in @entries {
+    after = permits_before(@entries, number + 1, @permits)
+    are_carried_out(entry.marks, @paperwork.forms, entry.before, entry.press.time, after)
+  }
+
+spec fn permits_before(entries: [Entry], number: Int, today: [Permit]) -> [Permit] {
+  if 0 <= number < entries.size { entries[number].before } else { today }
+}
 
 pub fn Application.new(take paperwork: Paperwork) -> Application {
   claim result.entries.is_empty() and every permit in result.permits { permit == :unissued }
@@ -74,21 +100,21 @@ pub fn Application.stamp(edit self, press: Press) -> Bool {
     @entries.size == old @entries.size + 1 and @entries.last()?.press == press
   }
 
+  // The record is only added to, and its new entry has the permits from before the press.
+  claim every number, entry in old @entries { @entries.get(number) == entry }
+  claim if result { @entries.last()?.before == old @permits }
+
   // The rule: each permit is issued afresh, canceled or left alone, by the boxes that were hit.
   claim if result {
     every index, form in @paperwork.forms {
-      @permits[index]
-        == if is_canceling(@paperwork, press) {
-          if old @permits[index].is_valid(press.time) {
-            Permit.canceled
-          } else {
-            old @permits[index]
-          }
-        } else if earns(old self, index, press) {
-          Permit.issued(press.time + form.lifetime)
-        } else {
-          old @permits[index]
-        }
+      was = old @permits[index]
+      if is_canceling(@paperwork, press) {
+        @permits[index] == if was.is_valid(press.time) { Permit.canceled } else { was }
+      } else if earns(old self, index, press) {
+        @permits[index] is :issued(until) and until == press.time + form.lifetime
+      } else {
+        @permits[index] == was
+      }
     }
   }
 
@@ -113,16 +139,12 @@ pub fn Application.stamp(edit self, press: Press) -> Bool {
   true
 }
 
-spec fn is_canceling(paperwork: Paperwork, press: Press) -> Bool {
-  any form in paperwork.forms { form.sheet.box_at(:cancel, press.time).has(press.point) }
-}
-
 // The press is in the form's approval box while all its prerequisites are valid, or in its renewal
 // box while its own permit is.
 spec fn earns(before: Application, index: Int, press: Press) -> Bool {
   form = before.paperwork.forms[index]
   is_ready = every need in form.needs { before.permits[need].is_valid(press.time) }
   is_held = before.permits[index].is_valid(press.time)
-  (form.sheet.box_at(:approve, press.time).has(press.point) and is_ready)
-    or (form.sheet.box_at(:renew, press.time).has(press.point) and is_held)
+  (form.sheet.is_hit(:approve, press) and is_ready)
+    or (form.sheet.is_hit(:renew, press) and is_held)
 }

@@ -44,5 +44,5 @@ pub fn finishes(start: Application, plan: [Press]) -> Bool {
 }
 
 spec fn approves_goal(paperwork: Paperwork, press: Press) -> Bool {
-  paperwork.forms[paperwork.goal()].sheet.box_at(:approve, press.time).has(press.point)
+  paperwork.forms[paperwork.goal()].sheet.is_hit(:approve, press)
 }

@@ -7,6 +7,8 @@ pub fn Point.plus(self, other: Point) -> Point { Point { x: @x + other.x, y: @y 
 pub fn Point.minus(self, other: Point) -> Point { Point { x: @x - other.x, y: @y - other.y } }
 
 pub fn Point.is_within(self, distance: Int, other: Point) -> Bool {
+  claim result == ((@x - other.x).pow(2) + (@y - other.y).pow(2) <= distance.pow(2))
+
   gap = @minus(other)
   gap.x * gap.x + gap.y * gap.y <= distance * distance
 }

@@ -28,6 +28,7 @@ pub fn are_valid(needs: [Size], permits: [Permit], time: Int) -> Bool {
 // from before the press, so no form can lean on another that's stamped along with it.
 pub fn marks_of(paperwork: Paperwork, before: [Permit], press: Press) -> List<Mark?> {
   require before.size == paperwork.forms.size
+  claim are_fair(result, paperwork, before, press)
 
   is_canceled = paperwork.forms.any(form => form.sheet.field_hit(press) == :cancel)
   List.filled_by(before.size, index => {
@@ -52,6 +53,7 @@ table rule(field: Field?, is_canceled: Bool, is_ready: Bool, is_held: Bool) -> R
 // The permits once these marks have taken effect.
 pub fn permits_after(forms: [Form], before: [Permit], marks: [Mark?], time: Int) -> List<Permit> {
   require before.size == forms.size and marks.size == forms.size
+  claim are_carried_out(marks, forms, before, time, result)
 
   is_canceled = marks.any(mark => mark?.ruling == :cancels)
   List.filled_by(forms.size, index => {
@@ -63,4 +65,52 @@ pub fn permits_after(forms: [Form], before: [Permit], marks: [Mark?], time: Int)
       before[index]
     }
   })
+}
+
+pub spec fn is_canceling(paperwork: Paperwork, press: Press) -> Bool {
+  any form in paperwork.forms { form.sheet.is_hit(:cancel, press) }
+}
+
+// Each form's ruling is the one that the press deserved. A form with no mark had no box hit.
+pub spec fn are_fair(marks: [Mark?], paperwork: Paperwork, before: [Permit], press: Press) -> Bool {
+  marks.size == paperwork.forms.size
+    and before.size == paperwork.forms.size
+    and every index, form in paperwork.forms {
+      is_approval = form.sheet.is_hit(:approve, press)
+      is_renewal = form.sheet.is_hit(:renew, press)
+      is_void = is_canceling(paperwork, press)
+      is_ready = every need in form.needs { before[need].is_valid(press.time) }
+      is_held = before[index].is_valid(press.time)
+      match marks[index]?.ruling else Ruling.in_margin {
+        :approved => is_approval and is_ready and not is_void
+        :premature => is_approval and not is_ready and not is_void
+        :renewed => is_renewal and is_held and not is_void
+        :nothing_to_renew => is_renewal and not is_held and not is_void
+        :overruled => (is_approval or is_renewal) and is_void
+        :cancels => form.sheet.is_hit(:cancel, press)
+        :in_margin => every field: Field { not form.sheet.is_hit(field, press) }
+      }
+    }
+}
+
+// What became of each permit is just what the rulings say.
+pub spec fn are_carried_out(
+  marks: [Mark?],
+  forms: [Form],
+  before: [Permit],
+  time: Int,
+  after: [Permit],
+) -> Bool {
+  marks.size == forms.size
+    and before.size == forms.size
+    and after.size == forms.size
+    and every index, form in forms {
+      if marks[index]?.ruling is some(:approved | :renewed) {
+        after[index] is :issued(until) and until == time + form.lifetime
+      } else if before[index].is_valid(time) and any mark in marks { mark?.ruling == :cancels } {
+        after[index] == :canceled
+      } else {
+        after[index] == before[index]
+      }
+    }
 }

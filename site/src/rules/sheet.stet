@@ -42,5 +42,16 @@ pub fn Sheet.field_hit(self, press: Press) -> Field? {
     (result == field) == @box_at(field, press.time).has(press.point)
   }
 
+  claim every field: Field { (result == field) == @is_hit(field, press) }
+
   @layout.field_at(try @mark(press))
+}
+
+// The stamp's center is in the box, or on its edge.
+pub spec fn Sheet.is_hit(self, field: Field, press: Press) -> Bool {
+  opaque
+
+  box = @layout.box(field)
+  box.left <= press.point.x - @track.x_at(press.time) <= box.right
+    and box.top <= press.point.y - @track.y_at(press.time) <= box.bottom
 }

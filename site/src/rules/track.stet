@@ -12,6 +12,7 @@ pub fn Track.position(self, time: Int) -> Point {
   claim if (time + @lead).floor_mod(cycle) == 0 { result == @start }
   claim if (time + @lead).floor_mod(cycle) == half_cycle { result == @end }
   claim lies_between(result, @start, @end)
+  claim result.x == @x_at(time) and result.y == @y_at(time)
 
   into_trip = (time + @lead).floor_mod(cycle)
   progress = min(into_trip, cycle - into_trip)
@@ -31,6 +32,7 @@ pub proof fn repeats(track: Track, time: Int, later: Int) {
 // covers its rail in half a cycle.
 pub proof fn never_jumps(track: Track, time: Int, later: Int) {
   require time <= later
+
   spec from = track.position(time)
   spec to = track.position(later)
   claim is_gradual(to.x - from.x, track.end.x - track.start.x, later - time)
@@ -57,6 +59,19 @@ pub proof fn keeps_its_way(track: Track, early: Int, time: Int, late: Int) {
   prove min(first, last) <= middle <= max(first, last)
   shares_are_in_order(track.end.x - track.start.x, first, middle, last)
   shares_are_in_order(track.end.y - track.start.y, first, middle, last)
+}
+
+// The position in exact numbers, for a rule that can't call code that might overflow.
+pub spec fn Track.x_at(self, time: Int) -> Int {
+  opaque
+
+  @start.x + share(@end.x - @start.x, progress_at(self, time))
+}
+
+pub spec fn Track.y_at(self, time: Int) -> Int {
+  opaque
+
+  @start.y + share(@end.y - @start.y, progress_at(self, time))
 }
 
 pub spec fn lies_between(point: Point, one: Point, other: Point) -> Bool {
