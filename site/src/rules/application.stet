@@ -2,9 +2,8 @@
 import ./layout { Field }
 import ./office_time { minute }
 import ./paperwork { Paperwork }
-import ./permit {
-  Mark, Permit, Ruling, are_carried_out, are_fair, is_canceling, marks_of, permits_after,
-}
+import ./permit { Mark, Permit, Ruling, are_carried_out, are_fair, marks_of, permits_after }
+import ./regulations { are_allowed, ends_in_grant, is_canceling, is_held }
 import ./sheet { Press }
 
 // The stamp goes back to its pad after a press, so a double click doesn't cost twice the ink.
@@ -62,6 +61,19 @@ pub type Application {
     after = permits_before(@entries, number + 1, @permits)
     are_carried_out(entry.marks, @paperwork.forms, entry.before, entry.press.time, after)
   }
+  // The presses kept to the regulations, and the permits are the ones that those give for them.
+  claim are_allowed(@paperwork, presses_of(@entries))
+  claim every index, permit in @permits {
+    every time: Int {
+      if @entries.is_empty() or time >= @entries[@entries.size - 1].press.time {
+        permit.is_valid(time) == is_held(@paperwork, presses_of(@entries), index, time)
+      }
+    }
+  }
+  claim (@permits[@permits.size - 1] is :issued(_))
+    == ends_in_grant(@paperwork, presses_of(@entries))
+
+pub spec fn presses_of(entries: [Entry]) -> [Press] { entries.map(entry => entry.press) }
 
 spec fn permits_before(entries: [Entry], number: Int, today: [Permit]) -> [Permit] {
   if 0 <= number < entries.size { entries[number].before } else { today }
@@ -77,6 +89,10 @@ pub fn Application.new(take paperwork: Paperwork) -> Application {
 pub fn Application.ink_left(self) -> Size { @paperwork.ink - @entries.size }
 
 pub fn Application.status(self) -> Status {
+  spec is_granted = ends_in_grant(@paperwork, presses_of(@entries))
+  claim (result == :granted) == is_granted
+  claim (result == :open) == (not is_granted and @entries.size < @paperwork.ink)
+
   if @permits[@paperwork.goal()] is :issued(_) { return :granted }
   if @ink_left() == 0 { :out_of_ink } else { :open }
 }
@@ -94,6 +110,8 @@ pub fn Application.can_press(self, time: Int) -> Bool {
 // Brings the stamp down. Returns false, and does nothing, if it can't be pressed at that time.
 pub fn Application.stamp(edit self, press: Press) -> Bool {
   claim result == old @can_press(press.time)
+  claim result == are_allowed(@paperwork, presses_of(old @entries) + [press])
+  claim if result { presses_of(@entries) == presses_of(old @entries) + [press] }
   claim if not result { identical(self, old self) }
   claim @paperwork == old @paperwork
   claim if result {
@@ -144,7 +162,7 @@ pub fn Application.stamp(edit self, press: Press) -> Bool {
 spec fn earns(before: Application, index: Int, press: Press) -> Bool {
   form = before.paperwork.forms[index]
   is_ready = every need in form.needs { before.permits[need].is_valid(press.time) }
-  is_held = before.permits[index].is_valid(press.time)
+  is_in_hand = before.permits[index].is_valid(press.time)
   (form.sheet.is_hit(:approve, press) and is_ready)
-    or (form.sheet.is_hit(:renew, press) and is_held)
+    or (form.sheet.is_hit(:renew, press) and is_in_hand)
 }

@@ -1,11 +1,12 @@
-import ./application { Application }
+import ./application { Application, presses_of }
 import ./paperwork { Paperwork }
+import ./regulations { wins }
 import ./sheet { Press }
 
 // Paperwork that comes with a way to finish it. The page plays nothing but a Deal, and no other
 // file can make one, so neither the dealer nor the clerk has to be trusted.
 pub type Deal { pub readonly paperwork: Paperwork, pub readonly plan: List<Press> }
-  claim works(@paperwork, @plan)
+  claim wins(@paperwork, @plan)
 
 pub fn Deal.of(paperwork: Paperwork, plan: List<Press>) -> Deal? {
   claim (result is not none) == works(paperwork, plan)
@@ -17,12 +18,14 @@ pub fn Deal.of(paperwork: Paperwork, plan: List<Press>) -> Deal? {
 // Plays the presses by the same rules as a player's. Each has to be allowed, and the last has to
 // win.
 pub fn works(paperwork: Paperwork, plan: [Press]) -> Bool {
+  claim result == wins(paperwork, plan)
   claim if result { 1 <= plan.size <= paperwork.ink }
 
   finishes(Application(paperwork), plan)
 }
 
 pub fn finishes(start: Application, plan: [Press]) -> Bool {
+  claim result == wins(start.paperwork, presses_of(start.entries) + plan)
   claim if result { plan.size <= start.ink_left() }
 
   // Nothing is won without stamping the goal's own approval box.
@@ -33,6 +36,7 @@ pub fn finishes(start: Application, plan: [Press]) -> Bool {
   var application = start
   for done, press in plan {
     invariant application.paperwork == start.paperwork
+    invariant presses_of(application.entries) == presses_of(start.entries) + plan[..done]
     invariant if application.status() == :granted and start.status() != :granted {
       done > 0 and approves_goal(start.paperwork, plan[done - 1])
     }

@@ -2,6 +2,7 @@
 import ./geometry { Point }
 import ./layout { Field }
 import ./paperwork { Form, Paperwork }
+import ./regulations { is_canceling }
 import ./sheet { Press }
 
 pub type Permit = unissued | issued(until: Int) | canceled
@@ -65,10 +66,6 @@ pub fn permits_after(forms: [Form], before: [Permit], marks: [Mark?], time: Int)
       before[index]
     }
   })
-}
-
-pub spec fn is_canceling(paperwork: Paperwork, press: Press) -> Bool {
-  any form in paperwork.forms { form.sheet.is_hit(:cancel, press) }
 }
 
 // Each form's ruling is the one that the press deserved. A form with no mark had no box hit.
