@@ -3,6 +3,7 @@ import site
 import ./game
 import ./hand
 import ./keyboard
+import ./rules/attempt { Attempt }
 import ./sound
 import ./views/cabinet { Cabinet }
 import ./views/desk { Desk }
@@ -12,6 +13,15 @@ import ./views/guidance { Guidance }
 import ./views/remark { Remark }
 
 const config = site.Config { base: "./" }
+
+// Whichever handler or task makes a press, it's judged at the time that the desk is drawn at. A
+// player's lands where the stamp is drawn, and never on a paused desk.
+claim never uses Attempt.stamp except [game.bring_down]
+claim before game.bring_down(press) { press.time == game.now }
+
+claim before game.bring_down(press) {
+  game.is_demonstrating or (press.point == hand.position and not game.is_paused)
+}
 
 view Page() {
   <div

@@ -102,6 +102,8 @@ pub fn stamp(point: Point) {
 }
 
 fn bring_down(press: Press) -> Bool {
+  claim before Attempt.stamp(_, given) { given == press }
+
   has_landed = @attempt.stamp(press)
   if has_landed and @attempt.application.entries.last() is some(entry) { sound.play_press(entry) }
   has_landed
