@@ -1,9 +1,11 @@
 // The presses worth considering in one cycle of the desk. Each leaves room for a human hand.
 import ./geometry { Point, Rect }
 import ./layout { Field }
-import ./office_time { cycle, minute }
+import ./office_time { cycle, hour, minute }
 import ./paperwork { Paperwork }
+import ./regulations { is_canceling }
 import ./sheet { Press, Sheet }
+import ./track { Track, is_between, keeps_its_way }
 
 // A chance still hits its boxes if the press is this early or late, and this far off.
 pub const leeway = 15 * minute
@@ -19,11 +21,30 @@ pub data Chance { time: Int, point: Point, targets: List<Target> }
 data Patch { area: Rect, targets: List<Target> }
 
 pub fn chances(paperwork: Paperwork) -> List<Chance> {
+  spec is_regular = every form in paperwork.forms { turns_on_the_quarter(form.sheet.track) }
+  claim if is_regular {
+    every chance in result { is_forgiving(paperwork, chance) }
+  }
+
   var found = List<Chance>()
   for time in 0..cycle by leeway {
+    invariant if is_regular {
+      every chance in found { is_forgiving(paperwork, chance) }
+    }
+
+    prove time.floor_mod(leeway) == 0
     dangers = paperwork.forms.map(form => danger_area(form.sheet, time))
     for patch in patches(paperwork, time) {
+      invariant if is_regular {
+        every chance in found { is_forgiving(paperwork, chance) }
+      }
+
       point = safe_point(patch.area, dangers) else continue
+      prove every index in 0..paperwork.forms.size { not dangers[index].has(point) }
+      prove if is_regular {
+        is_forgiving(paperwork, Chance { time, point, targets: patch.targets })
+      }
+
       found.push(Chance { time, point, targets: patch.targets })
     }
   }
@@ -31,8 +52,31 @@ pub fn chances(paperwork: Paperwork) -> List<Chance> {
   found
 }
 
+pub spec fn turns_on_the_quarter(track: Track) -> Bool { track.lead.floor_mod(leeway) == 0 }
+
+// A press that's a quarter of an hour early or late, and a little off, still does all that the
+// chance promised.
+spec fn is_forgiving(paperwork: Paperwork, chance: Chance) -> Bool {
+  every press: Press {
+    is_near = (press.time - chance.time).abs() <= hour / 4
+      and (press.point.x - chance.point.x).abs() <= wobble
+      and (press.point.y - chance.point.y).abs() <= wobble
+    if is_near {
+      not is_canceling(paperwork, press) and hits_all(paperwork, chance.targets, press)
+    }
+  }
+}
+
 // A patch for each set of boxes that overlap, including each box by itself.
 fn patches(paperwork: Paperwork, time: Int) -> List<Patch> {
+  claim if every form in paperwork.forms { is_in_step(form.sheet.track, time) } {
+    every patch in result {
+      every press: Press {
+        if is_around(press, time, patch.area) { hits_all(paperwork, patch.targets, press) }
+      }
+    }
+  }
+
   var found = List<Patch>()
   for index, form in paperwork.forms {
     for field in [Field.approve, Field.renew] {
@@ -53,6 +97,13 @@ fn patches(paperwork: Paperwork, time: Int) -> List<Patch> {
 // The part of the desk that a box covers for the whole of the leeway. The dealer's tracks turn
 // round only at multiples of the leeway, so three samples take in the whole movement.
 fn sure_area(sheet: Sheet, field: Field, time: Int) -> Rect? {
+  claim if result is some(area) and is_in_step(sheet.track, time) {
+    every press: Press {
+      if is_around(press, time, area) { sheet.is_hit(field, press) }
+    }
+  }
+
+  proof stays_within_samples(sheet.track, time)
   early = try sheet.box_at(field, time - leeway).overlap(sheet.box_at(field, time))
   (try early.overlap(sheet.box_at(field, time + leeway))).grown(-wobble)
 }
@@ -64,12 +115,26 @@ pub fn is_clear(sheet: Sheet, press: Press) -> Bool {
 
 // The part of the desk that the cancellation box covers at any moment of the leeway.
 fn danger_area(sheet: Sheet, time: Int) -> Rect {
+  claim if is_in_step(sheet.track, time) {
+    every press: Press {
+      if (press.time - time).abs() <= leeway and sheet.is_hit(:cancel, press) {
+        result.left + wobble <= press.point.x <= result.right - wobble
+          and result.top + wobble <= press.point.y <= result.bottom - wobble
+      }
+    }
+  }
+
+  proof stays_within_samples(sheet.track, time)
   early = sheet.box_at(:cancel, time - leeway).joined(sheet.box_at(:cancel, time))
   early.joined(sheet.box_at(:cancel, time + leeway)).grown(wobble)
 }
 
 // The middle of the area if that's safe, or else a corner that is.
 fn safe_point(area: Rect, dangers: [Rect]) -> Point? {
+  claim if result is some(point) {
+    area.has(point) and every danger in dangers { not danger.has(point) }
+  }
+
   candidates = [
     area.center(),
     Point { x: area.left, y: area.top },
@@ -78,4 +143,40 @@ fn safe_point(area: Rect, dangers: [Rect]) -> Point? {
     Point { x: area.right, y: area.bottom },
   ]
   candidates.first_where(point => area.has(point) and not dangers.any(danger => danger.has(point)))
+}
+
+spec fn hits_all(paperwork: Paperwork, targets: [Target], press: Press) -> Bool {
+  every target in targets {
+    paperwork.forms.get(target.form) is some(form) and form.sheet.is_hit(target.field, press)
+  }
+}
+
+// Whether the press is within the leeway of this time, and within a wobble of this area.
+spec fn is_around(press: Press, time: Int, area: Rect) -> Bool {
+  (press.time - time).abs() <= leeway
+    and area.left - wobble <= press.point.x <= area.right + wobble
+    and area.top - wobble <= press.point.y <= area.bottom + wobble
+}
+
+spec fn is_in_step(track: Track, time: Int) -> Bool {
+  turns_on_the_quarter(track) and time.floor_mod(leeway) == 0
+}
+
+// At each moment of the leeway, a sheet is between two of the three places that are sampled.
+proof fn stays_within_samples(track: Track, time: Int) {
+  claim every moment in time - leeway..=time + leeway {
+    edge = if moment < time { time - leeway } else { time + leeway }
+    if is_in_step(track, time) {
+      is_between(track.x_at(moment), track.x_at(time), track.x_at(edge))
+        and is_between(track.y_at(moment), track.y_at(time), track.y_at(edge))
+    }
+  } by {
+    if is_in_step(track, time) {
+      if moment < time {
+        keeps_its_way(track, time - leeway, moment, time)
+      } else {
+        keeps_its_way(track, time, moment, time + leeway)
+      }
+    }
+  }
 }

@@ -2,7 +2,7 @@
 // dealt if the clerk, who isn't told of the meetings, can find a way through it.
 import random { Rng }
 import ./application { Application }
-import ./chances { Target, is_clear, leeway }
+import ./chances { Target, is_clear, leeway, turns_on_the_quarter }
 import ./clerk
 import ./deal { Deal }
 import ./geometry { Point }
@@ -36,10 +36,19 @@ const journeys = [
 
 // The same seed always gives the same deal. Its plan has one press for each meeting.
 pub fn deal(recipe: Recipe, seed: Int) -> Deal? {
+  claim if result is some(found) {
+    are_as_ordered(found.paperwork.forms, recipe) and found.paperwork.ink == recipe.ink
+  }
+
   var rng = random.new(seed)
   for _ in 0..rounds {
     proposals = List.filled_by(proposals_in_a_round, _ => propose(recipe, edit rng))
+    prove every proposal in proposals {
+      if proposal is some(laid) { are_as_ordered(laid, recipe) }
+    }
+
     forms = proposals.filter_map(proposal => proposal).min_by(crowding) else continue
+    prove are_as_ordered(forms, recipe)
     tight = Paperwork { forms, ink: recipe.meetings.size }
     plan = clerk.find_plan(Application(tight), 0) else continue
     if plan.size < recipe.meetings.size { continue }
@@ -47,6 +56,24 @@ pub fn deal(recipe: Recipe, seed: Int) -> Deal? {
   }
 
   none
+}
+
+// The forms have the very prerequisites and lifetimes that the page prints on them.
+spec fn are_as_ordered(forms: [Form], recipe: Recipe) -> Bool {
+  forms.size == recipe.blanks.size and every index, form in forms {
+    form.needs == recipe.blanks[index].needs
+      and form.lifetime == recipe.blanks[index].hours * hour
+      and is_well_laid(form.sheet.layout, form.sheet.track)
+  }
+}
+
+// The sheet is wholly on the desk at both ends of its rail, and so all the way along it. It turns
+// round only when the clerk expects it to.
+spec fn is_well_laid(layout: Layout, track: Track) -> Bool {
+  turns_on_the_quarter(track) and every corner in [track.start, track.end] {
+    desk.left <= corner.x <= desk.right - layout.width
+      and desk.top <= corner.y <= desk.bottom - layout.height
+  }
 }
 
 // How much paper is hidden under other paper over a cycle. Tracks that are laid at random tend to
@@ -66,15 +93,21 @@ fn crowding(forms: List<Form>) -> Int {
 }
 
 fn propose(recipe: Recipe, edit rng: Rng) -> List<Form>? {
+  claim if result is some(forms) { are_as_ordered(forms, recipe) }
+
   var sheets = Map<Size, Sheet>()
   var unused = List<Point>()
   var presses = List<Press>()
   opening = rng.between(3, 6) * hour
   for meeting in recipe.meetings {
+    invariant every _, sheet in sheets { is_well_laid(sheet.layout, sheet.track) }
+
     time = opening + meeting.hours * hour
     point = meeting_point(meeting, sheets, time, edit rng)
     presses.push(Press { time, point })
     for target in meeting.targets {
+      invariant every _, sheet in sheets { is_well_laid(sheet.layout, sheet.track) }
+
       if sheets.has(target.form) { continue }
 
       // Journeys are dealt like cards, so that sheets cross and don't travel together.
@@ -114,6 +147,8 @@ fn track_through(
   layout: Layout,
   edit rng: Rng,
 ) -> Track? {
+  claim if result is some(track) { is_well_laid(layout, track) }
+
   for _ in 0..tries_for_a_track {
     lead = rng.below(cycle / leeway) * leeway
     traveled = Track { start: Point { x: 0, y: 0 }, end: journey, lead }.position(time)
