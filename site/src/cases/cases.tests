@@ -1,10 +1,11 @@
-import random
-import ../rules/application { Application }
+import random { Rng }
+import ../rules/application { Application, reinking_time }
 import ../rules/chances { chances, leeway, wobble }
+import ../rules/clerk
 import ../rules/deal { Deal, works }
 import ../rules/dealer
 import ../rules/geometry { Point }
-import ../rules/office_time { cycle, hour }
+import ../rules/office_time { cycle, hour, minute }
 import ../rules/outlook { fewest_presses }
 import ../rules/sheet { Press, desk }
 
@@ -19,16 +20,40 @@ test "every case is dealt at its par, and no sheet ever leaves the desk" {
   }
 }
 
+fn unsteady(press: Press, edit rng: Rng) -> Press {
+  slip = Point { x: rng.between(-1, 1) * wobble, y: rng.between(-1, 1) * wobble }
+  Press { time: press.time + rng.between(-2, 2) * leeway / 2, point: press.point.plus(slip) }
+}
+
 test "a plan still works for a hand that's a little early, late or wide at every press" {
   deal = deal_of(cases[each(0..cases.size)], each(8..12))
   var rng = random.new(1)
   for _ in 0..50 {
-    unsteady = deal.plan.map(press => {
-      slip = Point { x: rng.between(-1, 1) * wobble, y: rng.between(-1, 1) * wobble }
-      Press { time: press.time + rng.between(-2, 2) * leeway / 2, point: press.point.plus(slip) }
-    })
+    expect works(deal.paperwork, deal.plan.map(press => unsteady(press, edit rng)))
+  }
+}
 
-    expect works(deal.paperwork, unsteady)
+test "advice still suits an unsteady hand after the player has jumped ahead of it" {
+  case = cases[each(0..cases.size)]
+  deal = deal_of(case, case.first_seed)
+  var rng = random.new(1), obedient = Application(deal.paperwork)
+  for done, press in deal.plan[..deal.plan.size - 1] {
+    for minutes_early in [20, 30, 40] {
+      now = press.time - minutes_early * minute
+      var hasty = copy obedient
+      expect hasty.stamp(Press { ..press, time: now })
+      advice = clerk.advise(hasty, now, deal.plan[done..]) else continue
+      for _ in 0..20 {
+        var application = copy hasty
+        for step in advice.map(it => unsteady(it, edit rng)) {
+          expect application.stamp(Press { ..step, time: max(step.time, now + reinking_time) })
+        }
+
+        expect application.status() == :granted
+      }
+    }
+
+    expect obedient.stamp(press)
   }
 }
 

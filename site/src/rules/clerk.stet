@@ -35,16 +35,28 @@ pub fn find_plan(application: Application, now: Int) -> List<Press>? {
 // What to advise now. An earlier plan is kept for as long as the rest of it works, since a fresh
 // search wouldn't count on a press that's only moments away.
 pub fn advise(application: Application, now: Int, earlier: [Press]) -> List<Press>? {
-  claim if result is some(plan) { finishes(application, plan) }
+  claim if result is some(plan) {
+    finishes(application, plan) and finishes(application, delayed(plan))
+  }
 
   ahead = earlier.filter(press => now <= press.time + leeway)
   for skipped in reverse 0..ahead.size {
     rest: List<Press> = ahead[skipped..]
-    if finishes(application, rest) { return rest }
+    if is_sound(application, rest) { return rest }
   }
 
   fresh = try find_plan(application, now)
-  if finishes(application, fresh) { fresh } else { none }
+  if is_sound(application, fresh) { fresh } else { none }
+}
+
+// The ring says "now" until a leeway after a press's time, so the plan has to work then too. It may
+// not, if the player won a permit sooner than the clerk had meant.
+fn is_sound(application: Application, plan: [Press]) -> Bool {
+  finishes(application, plan) and finishes(application, delayed(plan))
+}
+
+fn delayed(plan: [Press]) -> List<Press> {
+  plan.map(press => Press { ..press, time: press.time + leeway })
 }
 
 // The best lines that are one press longer, and that the ink left after it could still finish.

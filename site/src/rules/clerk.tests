@@ -59,3 +59,13 @@ test "advice keeps to a plan that still works, and finds another when a press is
   expect application.stamp(press(3, 100, 300))
   expect advise(application, 3 * hour, plan) == [plan[1]]
 }
+
+test "advice drops a plan that a permit which was won early would only just last for" {
+  forms = [still_form(0, 0, hours: 3), still_form(1000, 0, needs: [0])]
+  plan: List<Press> = [press(4, 100, 300), press(6, 1100, 300)]
+  (minutes, next) = each((15, 285), (16, 360))
+  var application = Application(Paperwork { forms, ink: 2 })
+  now = 3 * hour + minutes * minute
+  expect application.stamp(Press { time: now, point: Point { x: 100, y: 300 } })
+  expect (advise(application, now, plan) else []).map(step => step.time / minute) == [next]
+}
