@@ -1,6 +1,7 @@
 import test_tabs { css, open_tab, wait }
 import ./playing {
-  box_middle, drawn_area, first_deal, number, offset, open_office, stamp_at, stamp_box,
+  box_middle, drawn_area, first_deal, number, offset, open_office, stamp_and_read_back, stamp_at,
+  stamp_box,
 }
 import ./rules/layout { Field }
 import ./rules/office_time { hour }
@@ -129,25 +130,9 @@ test "every sheet beneath a press is marked where it was drawn, and no other is"
   set_time_limit(120s)
   tab = open_office("/?case=6")
   var marks = 0
-  for press, point in [(1000, 900), (1300, 1100), (800, 700), (1500, 800)] {
+  for point in [(1000, 900), (1300, 1100), (800, 700), (1500, 800)] {
     wait(1700ms)
-    corners = List.filled_by(8, form => offset(tab, ".sheet.form-{form}"))
-    before = List.filled_by(8, form => tab.count(css(".form-{form} .impression")))
-    stamp_at(tab, point)
-    for form, corner in corners {
-      (x, y) = (point.0 - corner.0, point.1 - corner.1)
-      past_x = max(max(-x, x - number(tab, ".form-{form} .stock", "width")), 0)
-      past_y = max(max(-y, y - number(tab, ".form-{form} .stock", "height")), 0)
-      if past_x * past_x + past_y * past_y > 62 * 62 {
-        expect tab.count(css(".form-{form} .impression")) == before[form]
-        continue
-      }
-
-      marks += 1
-      newest = ".form-{form} .impression:last-child"
-      expect tab.texts(css("{newest} .serial")) == ["{press + 1}"]
-      expect offset(tab, newest) == (x, y)
-    }
+    marks += stamp_and_read_back(tab, point)
   }
 
   expect marks >= 8
@@ -164,5 +149,23 @@ test "every box is printed and lit just where the rules look for it" {
         expect drawn_area(tab, ".lit.form-{index}.{field.name}", "rect") == area
       }
     }
+  }
+}
+
+// The other tests read attributes, so they'd miss a style or a viewBox that moved the drawing.
+test "on the screen itself, each new mark is beneath the pointer and the stamp's dot" {
+  set_time_limit(120s)
+  (width, height) = each((1280, 800), (390, 800), (1600, 600))
+  tab = open_office("/?case=6")
+  tab.resize(width, height)
+  wait(1700ms)
+  surface = tab.bounding_box(css("#surface"))
+  expect (surface.width * 0.75 - surface.height).abs() < 0.5
+  stamp_at(tab, (1000, 900))
+  dots = tab.bounding_boxes(css(".impression .center, .sight .dot"))
+  expect dots.size >= 3
+  for dot in dots {
+    expect (dot.x + dot.width / 2.0 - surface.x - surface.width * 1000.0 / 2400.0).abs() < 1.0
+    expect (dot.y + dot.height / 2.0 - surface.y - surface.height * 900.0 / 1800.0).abs() < 1.0
   }
 }

@@ -48,6 +48,37 @@ pub fn stamp_box(tab: BrowserTab, form: Int, field: Str) {
   stamp_at(tab, box_middle(tab, form, field))
 }
 
+// The marks on each sheet, each as its number and its place on the paper.
+pub fn impressions(tab: BrowserTab) -> List<List<(Text, (Int, Int))>> {
+  List.filled_by(tab.count(css(".sheet")), form => {
+    serials = tab.texts(css(".form-{form} .serial"))
+    List.filled_by(serials.size, index => {
+      (serials[index], offset(tab, ".form-{form} .impression:nth-child({index + 1})"))
+    })
+  })
+}
+
+// Presses, and expects a new mark just where each sheet was drawn beneath the stamp, and no other
+// change to the marks. Returns how many sheets were marked.
+pub fn stamp_and_read_back(tab: BrowserTab, point: (Int, Int)) -> Int {
+  serial = "{tab.count(css(".drops .spent")) + 1}"
+  var expected = impressions(tab), marks = 0
+  for form in 0..expected.size {
+    (left, top) = offset(tab, ".sheet.form-{form}")
+    stock = ".form-{form} .stock"
+    paper = rect(left, top, number(tab, stock, "width"), number(tab, stock, "height"))
+    past_x = max(max(paper.left - point.0, point.0 - paper.right), 0)
+    past_y = max(max(paper.top - point.1, point.1 - paper.bottom), 0)
+    if past_x * past_x + past_y * past_y > 62 * 62 { continue }
+    expected[form].push((serial, (point.0 - paper.left, point.1 - paper.top)))
+    marks += 1
+  }
+
+  stamp_at(tab, point)
+  expect impressions(tab) == expected
+  marks
+}
+
 pub fn first_deal(case: Int) -> Deal {
   dealer.deal(cases[case].recipe(), cases[case].first_seed) else panic("no deal")
 }

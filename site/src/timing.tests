@@ -1,0 +1,103 @@
+// What the page's clock does to a press: a change of pace, a stop, and the moment of an expiry.
+import test_tabs { BrowserTab, css, wait }
+import ./playing { impressions, offset, open_office, stamp_and_read_back, stamp_at, stamp_box }
+
+with test_tabs
+
+type Stop = pause | cabinet | guidance
+
+fn corners(tab: BrowserTab) -> List<(Int, Int)> {
+  List.filled_by(tab.count(css(".sheet")), form => offset(tab, ".sheet.form-{form}"))
+}
+
+fn stop_for(tab: BrowserTab, stop: Stop, time: Duration) {
+  match stop {
+    :pause => tab.press("p")
+    :cabinet => tab.press("c")
+    :guidance => tab.press("?")
+  }
+
+  wait(time)
+  match stop {
+    :pause => stamp_at(tab, (1200, 900))
+    :cabinet | :guidance => tab.press("escape")
+  }
+}
+
+test "a change of pace moves no sheet or mark, and the next press lands where it's drawn" {
+  set_time_limit(120s)
+  tab = open_office("/?case=6")
+  wait(1700ms)
+  for key in ["3", "1", "2"] {
+    before = (corners(tab), impressions(tab))
+    tab.press(key)
+    expect (corners(tab), impressions(tab)) == before
+    expect stamp_and_read_back(tab, (1200, 900)) > 0
+    wait(1300ms)
+  }
+}
+
+test "after a pause or a dialog the desk is as it was left, and a press lands where it's drawn" {
+  set_time_limit(120s)
+  stop = each(Stop.pause, :cabinet, :guidance)
+  tab = open_office("/?case=6")
+  wait(1700ms)
+  expect stamp_and_read_back(tab, (1000, 900)) > 0
+  wait(700ms)
+  before = (corners(tab), impressions(tab))
+  stop_for(tab, stop, 5s)
+  expect (corners(tab), impressions(tab)) == before
+  expect stamp_and_read_back(tab, (1300, 1100)) > 0
+  wait(700ms)
+  expect corners(tab) != before.0
+  expect stamp_and_read_back(tab, (1200, 900)) > 0
+}
+
+// Ten frames a second make a frame six office minutes long. A is approved at an hour that has its
+// permit expire while no red box is over B's green one.
+fn approve_first_form(tab: BrowserTab) {
+  tab.set_frame_rate(10)
+  wait(4s)
+  stamp_box(tab, 0, "approve")
+  expect tab.texts(css(".standing"))[0] == "valid for 18 hours"
+}
+
+test "a permit counts on its last frame, and not on the next" {
+  set_time_limit(240s)
+  (form, field, in_time, too_late) = each(
+    (1, "approve", "Approved B.", "Refused B, for want of a valid prerequisite."),
+    (0, "renew", "Renewed A.", "Couldn’t renew A without a valid permit."),
+  )
+
+  is_late = each(false, true)
+  tab = open_office("/")
+  approve_first_form(tab)
+  wait(if is_late { 18s } else { 17900ms })
+  expect tab.texts(css(".standing"))[0]
+    == if is_late { "expired, ready to approve" } else { "valid for 1 hour" }
+  expect tab.count(css(".lit.useful.form-{form}.{field}")) == if is_late { 0 } else { 1 }
+  stamp_box(tab, form, field)
+  expect tab.texts(css(".remark")) == [if is_late { too_late } else { in_time }]
+}
+
+test "a permit doesn't run out while the desk is stopped" {
+  set_time_limit(120s)
+  stop = each(Stop.pause, :cabinet, :guidance)
+  tab = open_office("/")
+  approve_first_form(tab)
+  stop_for(tab, stop, 30s)
+  wait(1500ms)
+  expect tab.texts(css(".standing"))[0] == "valid for 17 hours"
+}
+
+test "however long a tab was hidden, the desk moves on by only a tenth of a second" {
+  (watched, hidden) = (open_office("/"), open_office("/"))
+  wait(1s)
+  hidden.hide()
+  wait(100ms)
+  expected = corners(watched)
+  watched.close()
+  wait(30s)
+  hidden.show()
+  expect corners(hidden) == expected
+}
