@@ -48,9 +48,9 @@ pub fn stamp_box(tab: BrowserTab, form: Int, field: Str) {
   stamp_at(tab, box_middle(tab, form, field))
 }
 
-// The marks on each sheet, each as its number and its place on the paper.
+// The marks on each sheet or exhibit, each as its number and its place on the paper.
 pub fn impressions(tab: BrowserTab) -> List<List<(Text, (Int, Int))>> {
-  List.filled_by(tab.count(css(".sheet")), form => {
+  List.filled_by(tab.count(css(".paper")), form => {
     serials = tab.texts(css(".form-{form} .serial"))
     List.filled_by(serials.size, index => {
       (serials[index], offset(tab, ".form-{form} .impression:nth-child({index + 1})"))

@@ -46,3 +46,27 @@ test "a timestamp goes past midnight and round the week" {
   expect timestamp(12 * hour + 5 * minute) == "Tuesday 12:05 am"
   expect timestamp(7 * 24 * hour) == "Monday 12:00 pm"
 }
+
+test "a red box is minuted with the marks that it overruled, and a canceled permit never expires" {
+  forms = [still_form(460, 0), still_form(0, 0), still_form(500, 200), still_form(0, 1000)]
+  var application = Application(Paperwork { forms, ink: 3 })
+  for step in [press(0, 100, 300), press(1, 560, 300), press(11, 2000, 1500)] {
+    expect application.stamp(step)
+  }
+
+  found = minutes(cases[0], application)
+  expect found.map(it => it.heading)
+    == ["Press 1, through 1 sheet", "Press 2, through 3 sheets", "Press 3, through 0 sheets"]
+  expect found[1].notes.map(it => "{letter(it.form)} {verdict(it.ruling)}")
+    == ["A Overruled", "B Cancels all", "C No box"]
+  expect found[1].notes[0].text.ends_with("had everything not been canceled.")
+  expect found[1].notes[1].text.starts_with("The applicant asked for everything to be canceled.")
+}
+
+test "a renewal moves the expiry, which is minuted at its new time" {
+  found = minutes_of([press(0, 100, 300), press(4, 330, 300), press(10, 2000, 1500)])
+  expect found[1].notes[0].text.starts_with("Good for another 18 hours.")
+  expect found[1].notes[1].text.starts_with("There was no valid permit to renew.")
+  expect found[2..].map(it => "{timestamp(it.time)}: {it.heading}")
+    == ["Monday 9:00 pm: Permit A expired", "Monday 10:00 pm: Press 3, through 0 sheets"]
+}

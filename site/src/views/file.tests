@@ -1,5 +1,5 @@
 import test_tabs { css, wait }
-import ../playing { first_deal, follow_plan, offset, open_office, stamp_at }
+import ../playing { first_deal, follow_plan, impressions, offset, open_office, stamp_at, stamp_box }
 
 with test_tabs
 
@@ -53,4 +53,25 @@ test "the minutes name each form that counted, and a renewal is a useful mark" {
     "Permit for a Window",
   ]
   expect tab.count(css(".verdict.renewed")) == 1 and tab.texts(css(".figures dd"))[3] == "7"
+}
+
+test "a file gives each mistake its own verdict, and its exhibits keep every mark" {
+  set_time_limit(120s)
+  tab = open_office("/")
+  tab.set_frame_rate(10)
+  wait(4s)
+  for (form, field) in [(0, "renew"), (3, "approve"), (0, "approve"), (0, "renew"), (0, "cancel")] {
+    stamp_box(tab, form, field)
+    wait(600ms)
+  }
+
+  stamp_at(tab, (5, 5))
+  on_the_desk = impressions(tab)
+  wait(2s)
+  expect tab.count(css(".exhibit")) == 4 and impressions(tab) == on_the_desk
+  expect tab.texts(css(".note:not(:has(.in_margin)) :is(.letter, .verdict)"))
+    == ["A", "Not renewed", "D", "Refused", "A", "Approved", "A", "Renewed", "A", "Cancels all"]
+  expect tab.texts(css(".when"))
+    == ["4:00", "4:36", "5:12", "5:48", "6:24", "7:00"].map(it => "Monday {it} pm")
+  expect tab.texts(css(".figures dd")) == ["6", "3", "{on_the_desk.sum(it => it.size)}", "2"]
 }
