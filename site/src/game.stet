@@ -40,6 +40,11 @@ pub live case = cases[@case_index]
 pub live application = @attempt.application
 pub live forms = @attempt.deal.paperwork.forms
 
+// The page prints the case's terms, and the rules go by the deal's, so they have to be the same.
+tested claim @attempt.deal.paperwork.ink == @case.ink
+  and @forms.map(form => (form.needs, form.lifetime))
+    == @case.forms.map(form => (form.needs, form.hours * hour))
+
 fn case_in_address() -> Int? {
   number = try router.query("case")?.to_int()
   if 1 <= number <= cases.size { number - 1 } else { none }

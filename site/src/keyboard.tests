@@ -80,3 +80,12 @@ test "holding Space down presses only once" {
   tab.key_repeat("space")
   expect tab.is_visible("Ink for 5 presses")
 }
+
+test "N lays a new desk for the same case, and Enter stamps it" {
+  tab = open_office("/?case=2")
+  before = offset(tab, ".sheet.form-0")
+  tab.press("n")
+  expect offset(tab, ".sheet.form-0") != before and tab.address().starts_with("/?case=2&desk=")
+  tab.press("enter")
+  expect tab.is_visible("Ink for 3 presses")
+}

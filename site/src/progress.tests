@@ -1,5 +1,7 @@
-import test_tabs { BrowserTab, css, open_tab, wait }
+import test_tabs { BrowserTab, css, open_blank_tab, open_tab, wait }
+import ./cases/cases { cases }
 import ./playing { first_deal, follow_plan, offset, open_office, stamp_at }
+import ./rules/office_time { hour }
 
 with test_tabs
 
@@ -67,4 +69,47 @@ test "the keys work the stamp straight after a case is chosen" {
   tab.click(css("dialog li:nth-child(2) button"))
   tab.press("space")
   expect tab.is_visible("Ink for 3 presses")
+}
+
+test "two tabs that are played at once keep each other's seals" {
+  set_time_limit(120s)
+  (shed, door) = (open_office("/?case=1"), open_office("/?case=2"))
+  var presses =
+    first_deal(0).plan.map(press => (press, shed)) + first_deal(1).plan.map(press => (press, door))
+  presses.sort_by(((press, _)) => press.time)
+  var time = 0
+  for (press, tab) in presses {
+    wait(Duration.from_ms((press.time - time) * 1000 / hour))
+    time = press.time
+    stamp_at(tab, (press.point.x, press.point.y))
+  }
+
+  shed.reload()
+  expect [1, 2, 3].map(case => seals_in_cabinet(shed, case)) == [3, 3, 0]
+}
+
+test "a tab that missed a better result doesn't replace it" {
+  set_time_limit(120s)
+  tab = open_office("/?case=1")
+  tab.store(
+    :local,
+    "in-triplicate.progress",
+    `{"seals_by_case": {"A shed": 3, "A door": 1}}`,
+    is_heard: false,
+  )
+  stamp_at(tab, (5, 5))
+  follow_plan(tab, first_deal(0))
+  wait(2s)
+  expect tab.is_visible("Filed in duplicate")
+  tab.reload()
+  expect [1, 2].map(case => seals_in_cabinet(tab, case)) == [3, 1]
+}
+
+test "a visit opens the first case that has no seal, or the very first once they all have" {
+  (missing, expected) = each((4, 4), (6, 0))
+  entries = cases[..missing].map(case => "\"{case.name}\": 1")
+  tab = open_blank_tab()
+  tab.store(:local, "in-triplicate.progress", "\{\"seals_by_case\": \{{entries.join(", ")}}}")
+  tab.visit("/")
+  expect heading(tab) == [cases[expected].name]
 }

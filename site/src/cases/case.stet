@@ -21,6 +21,11 @@ pub data Case {
 }
 
 pub fn Case.recipe(self) -> Recipe {
+  claim result.ink == @ink and result.blanks.size == @forms.size
+  claim every index, blank in result.blanks {
+    blank.needs == @forms[index].needs and blank.hours == @forms[index].hours
+  }
+
   blanks = @forms.map(form => Blank { needs: form.needs, hours: form.hours })
   Recipe { blanks, meetings: @meetings, layouts: @layouts, ink: @ink }
 }
