@@ -7,7 +7,7 @@ pub fn Point.plus(self, other: Point) -> Point { Point { x: @x + other.x, y: @y 
 pub fn Point.minus(self, other: Point) -> Point { Point { x: @x - other.x, y: @y - other.y } }
 
 pub fn Point.is_within(self, distance: Int, other: Point) -> Bool {
-  claim result == ((@x - other.x).pow(2) + (@y - other.y).pow(2) <= distance.pow(2))
+  claim result == (squared(@x - other.x) + squared(@y - other.y) <= squared(distance))
 
   gap = @minus(other)
   gap.x * gap.x + gap.y * gap.y <= distance * distance
@@ -75,5 +75,23 @@ pub fn Rect.overlap(self, other: Rect) -> Rect? {
 }
 
 pub fn Rect.nearest_to(self, point: Point) -> Point {
+  claim every other: Point {
+    if @has(other) {
+      squared(result.x - point.x) <= squared(other.x - point.x)
+        and squared(result.y - point.y) <= squared(other.y - point.y)
+    }
+  }
+
   Point { x: max(@left, min(point.x, @right)), y: max(@top, min(point.y, @bottom)) }
+}
+
+spec fn squared(number: Int) -> Int {
+  opaque
+
+  number * number
+}
+
+proof fn squares_grow(small: Int, large: Int) {
+  about squared(small), squared(large)
+  claim if small.abs() <= large.abs() { squared(small) <= squared(large) }
 }
