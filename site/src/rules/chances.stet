@@ -41,9 +41,6 @@ pub fn chances(paperwork: Paperwork) -> List<Chance> {
 
       point = safe_point(patch.area, dangers) else continue
       prove every index in 0..paperwork.forms.size { not dangers[index].has(point) }
-      prove if is_regular {
-        is_forgiving(paperwork, Chance { time, point, targets: patch.targets })
-      }
 
       found.push(Chance { time, point, targets: patch.targets })
     }

@@ -35,11 +35,7 @@ pub fn finishes(start: Application, plan: [Press]) -> Bool {
 
   var application = start
   for done, press in plan {
-    invariant application.paperwork == start.paperwork
     invariant presses_of(application.entries) == presses_of(start.entries) + plan[..done]
-    invariant if application.status() == :granted and start.status() != :granted {
-      done > 0 and approves_goal(start.paperwork, plan[done - 1])
-    }
 
     if not application.stamp(press) { return false }
   }

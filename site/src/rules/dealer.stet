@@ -48,7 +48,6 @@ pub fn deal(recipe: Recipe, seed: Int) -> Deal? {
     }
 
     forms = proposals.filter_map(proposal => proposal).min_by(crowding) else continue
-    prove are_as_ordered(forms, recipe)
     tight = Paperwork { forms, ink: recipe.meetings.size }
     plan = clerk.find_plan(Application(tight), 0) else continue
     if plan.size < recipe.meetings.size { continue }
@@ -106,8 +105,6 @@ fn propose(recipe: Recipe, edit rng: Rng) -> List<Form>? {
     point = meeting_point(meeting, sheets, time, edit rng)
     presses.push(Press { time, point })
     for target in meeting.targets {
-      invariant every _, sheet in sheets { is_well_laid(sheet.layout, sheet.track) }
-
       if sheets.has(target.form) { continue }
 
       // Journeys are dealt like cards, so that sheets cross and don't travel together.

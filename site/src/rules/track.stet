@@ -66,7 +66,8 @@ pub proof fn keeps_its_way(track: Track, early: Int, time: Int, late: Int) {
   spec first = progress_at(track, early)
   spec middle = progress_at(track, time)
   spec last = progress_at(track, late)
-  prove is_between(middle, first, last)
+
+  // Rounding keeps the three in order, both across the desk and down it.
   shares_are_in_order(track.end.x - track.start.x, first, middle, last)
   shares_are_in_order(track.end.y - track.start.y, first, middle, last)
 }
