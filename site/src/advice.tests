@@ -1,5 +1,5 @@
 import test_tabs { BrowserTab, becomes_true, css, wait }
-import ./playing { offset, open_office, stamp_at }
+import ./playing { first_deal, follow_plan, offset, open_office, stamp_at }
 
 with test_tabs
 
@@ -70,4 +70,22 @@ test "a dialog that's opened as the clerk finishes stays open" {
   tab.click("Understood")
   wait(2s)
   expect tab.is_visible("Ink for 6 presses")
+}
+
+test "the ring says \"now\" for no longer than the half second that the clerk allows for" {
+  set_time_limit(120s)
+  tab = open_office("/")
+  tab.press("h")
+  expect becomes_true(15s, () => tab.texts(css(".chalk text")) == ["now"])
+  wait(600ms)
+  expect tab.count(css(".chalk")) == 1 and tab.texts(css(".chalk text")) != ["now"]
+}
+
+test "asking the clerk once a case is won costs no seal" {
+  set_time_limit(120s)
+  tab = open_office("/")
+  follow_plan(tab, first_deal(0))
+  tab.press("h")
+  wait(2s)
+  expect tab.is_visible("Filed in triplicate")
 }

@@ -1,4 +1,5 @@
 import test_tabs { css, open_tab, wait }
+import ./cases/cases { cases }
 import ./playing {
   box_middle, drawn_area, first_deal, number, offset, open_office, stamp_and_read_back, stamp_at,
   stamp_box,
@@ -168,4 +169,51 @@ test "on the screen itself, each new mark is beneath the pointer and the stamp's
     expect (dot.x + dot.width / 2.0 - surface.x - surface.width * 1000.0 / 2400.0).abs() < 1.0
     expect (dot.y + dot.height / 2.0 - surface.y - surface.height * 900.0 / 1800.0).abs() < 1.0
   }
+}
+
+test "on the screen itself, each box is printed and lit where the rules have it" {
+  set_time_limit(120s)
+  tab = open_office("/")
+  tab.press("r")
+  surface = tab.bounding_box(css("#surface"))
+  scale = 2400.0 / surface.width
+  for index, form in first_deal(0).paperwork.forms {
+    for field in Field.all {
+      middle = form.sheet.box_at(field, 0).center()
+      shapes = ".form-{index} .printed.{field.name} rect, .lit.form-{index}.{field.name} rect"
+      for box in tab.bounding_boxes(css(shapes)) {
+        expect ((box.x + box.width / 2.0 - surface.x) * scale - F64(middle.x)).abs() < 1.0
+        expect ((box.y + box.height / 2.0 - surface.y) * scale - F64(middle.y)).abs() < 1.0
+      }
+    }
+  }
+}
+
+test "every form prints its own title, the terms that the rules apply, and what each box does" {
+  set_time_limit(120s)
+  case = each(0..cases.size)
+  tab = open_office("/?case={case + 1}")
+  for index, form in first_deal(case).paperwork.forms {
+    expect tab.texts(css(".form-{index} .form-title")).join(" ") == cases[case].forms[index].title
+    needs = form.needs.map(need => "{Char(u8(65 + need))}").join(" + ")
+    expect tab.texts(css(".form-{index} .terms")) == [
+      if needs.is_empty() { "Needs nothing" } else { "Needs {needs}" },
+      "Lasts {form.lifetime / hour} hours",
+    ]
+  }
+
+  captions = Field.all.map(field => tab.texts(css(".form-0 .printed.{field.name}")).join(""))
+  expect captions == ["APPROVE", "RENEW", "CANCEL ALL"]
+}
+
+test "presses on the bare desk are numbered, and just enough ink isn't called too little" {
+  set_time_limit(120s)
+  tab = open_office("/")
+  for press in 1..=4 {
+    stamp_at(tab, (5, 5))
+    expect tab.has_text(css(".remark"), "enough ink") == (press == 4)
+    wait(600ms)
+  }
+
+  expect tab.texts(css(".blotter .serial")) == ["1", "2", "3", "4"]
 }

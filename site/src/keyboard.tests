@@ -89,3 +89,11 @@ test "N lays a new desk for the same case, and Enter stamps it" {
   tab.press("enter")
   expect tab.is_visible("Ink for 3 presses")
 }
+
+test "starting over ends a pause" {
+  tab = open_office("/")
+  tab.press("p")
+  tab.press("r")
+  wait(1s)
+  expect clock_hand(tab) > 0
+}

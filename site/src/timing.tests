@@ -1,6 +1,8 @@
 // What the page's clock does to a press: a change of pace, a stop, and the moment of an expiry.
 import test_tabs { BrowserTab, css, wait }
-import ./playing { impressions, offset, open_office, stamp_and_read_back, stamp_at, stamp_box }
+import ./playing {
+  box_middle, desk, impressions, offset, open_office, stamp_and_read_back, stamp_at, stamp_box,
+}
 
 with test_tabs
 
@@ -76,7 +78,10 @@ test "a permit counts on its last frame, and not on the next" {
   expect tab.texts(css(".standing"))[0]
     == if is_late { "expired, ready to approve" } else { "valid for 1 hour" }
   expect tab.count(css(".lit.useful.form-{form}.{field}")) == if is_late { 0 } else { 1 }
-  stamp_box(tab, form, field)
+  (x, y) = box_middle(tab, form, field)
+  tab.point_at(css(desk), F64(x), F64(y))
+  expect tab.count(css(".permits .valid, .sight.good")) == if is_late { 0 } else { 2 }
+  stamp_at(tab, (x, y))
   expect tab.texts(css(".remark")) == [if is_late { too_late } else { in_time }]
 }
 
