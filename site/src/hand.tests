@@ -1,5 +1,5 @@
-import test_tabs { css }
-import ./playing { open_office }
+import test_tabs { BrowserTab, css, wait }
+import ./playing { open_office, stamp_at }
 
 with test_tabs
 
@@ -9,4 +9,66 @@ test "a double click on a case opens it with all its ink" {
   tab.click("Cases")
   tab.double_click(css("dialog li:nth-child(2) button"))
   expect tab.texts(css(".ink-left")) == ["Ink for 4 presses"]
+}
+
+// What can be in the desk's place, and a button that brings the desk back.
+table Cover | button: Str {
+  cabinet   | "Close"
+  guidance  | "Understood"
+  file      | "Apply again"
+}
+
+// Clicks that button, and returns the point of the desk that's now where it was.
+fn uncover_desk(tab: BrowserTab, cover: Cover, is_finger: Bool) -> (Int, Int) {
+  match cover {
+    :cabinet => tab.press("c")
+    :guidance => tab.press("?")
+    :file => {
+      for _ in 0..4 {
+        tab.press("space")
+        wait(600ms)
+      }
+
+      wait(2s)
+    }
+  }
+
+  button = tab.bounding_box(cover.button)
+  if is_finger { tab.tap(cover.button) } else { tab.click(cover.button) }
+  surface = tab.bounding_box(css("#surface"))
+  x = (button.x + button.width / 2.0 - surface.x) * 2400.0 / surface.width
+  y = (button.y + button.height / 2.0 - surface.y) * 1800.0 / surface.height
+  (x.round().to_int() else panic("no desk"), y.round().to_int() else panic("no desk"))
+}
+
+fn touch_desk(tab: BrowserTab, point: (Int, Int), is_finger: Bool) {
+  if not is_finger { return stamp_at(tab, point) }
+  tab.finger_down(css("#surface"), F64(point.0), F64(point.1))
+  tab.finger_up()
+}
+
+test "a click on a desk that has just come back is a press, unless it's half of a double click" {
+  set_time_limit(240s)
+  cover = Cover.all[each(0..Cover.all.size)]
+  (is_finger, delay, distance, presses) =
+    each((false, 100ms, 0, 0), (true, 300ms, 30, 0), (false, 600ms, 0, 1), (true, 100ms, 200, 1))
+
+  tab = open_office("/?case=2")
+  tab.set_frame_rate(10)
+  (x, y) = uncover_desk(tab, cover, is_finger)
+  wait(delay)
+  touch_desk(tab, (x + distance, y), is_finger)
+  expect tab.count(css(".drops .spent")) == presses
+}
+
+test "two quick clicks on the desk itself are two presses, once the stamp has re-inked" {
+  set_time_limit(120s)
+  tab = open_office("/")
+  tab.press("3")
+  for _ in 0..2 {
+    stamp_at(tab, (1200, 900))
+    wait(300ms)
+  }
+
+  expect tab.count(css(".drops .spent")) == 2
 }
