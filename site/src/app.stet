@@ -28,6 +28,7 @@ view Page() {
     class="office light"
     on.keydown={keyboard.key_down(event)}
     on.keyup={hand.release_arrow(event.key)}
+    on.pointerdown={hand.note_click_elsewhere(event)}
   >
     <header class="masthead">
       <h1>"In Triplicate"</h1>

@@ -8,6 +8,15 @@ var aim = Point { x: desk.right - 330, y: desk.bottom - 170 }
 
 var held_arrows = Set<Text>()
 
+// The latest click that wasn't on the desk.
+var click_elsewhere: Click? = none
+
+data Click { milliseconds: F64, x: F64, y: F64 }
+
+// How far apart the halves of a double click or a double tap can be.
+const double_click_milliseconds = 500.0
+const double_click_pixels = 24.0
+
 pub live position = if game.is_demonstrating { clerk_position() } else { @aim }
 
 // The clerk rests for a moment after a press, and then glides to the place of the next.
@@ -32,9 +41,23 @@ fn move_to(x: F64, y: F64) {
 }
 
 pub fn press_at(event: PointerEvent) {
-  if event.button != 0 { return }
+  event.stop_propagation()  // So that the page doesn't take it for a click elsewhere.
+  if event.button != 0 or ends_double_click(event) { return }
   follow(event)
   game.stamp(@aim)
+}
+
+// The page calls this, and so does each dialog, since a click never leaves one.
+pub fn note_click_elsewhere(event: PointerEvent) {
+  @click_elsewhere = Click { milliseconds: event.time_stamp, x: event.client_x, y: event.client_y }
+}
+
+// The first half of a double click can close a dialog or the file, and leave the desk in its place.
+fn ends_double_click(event: PointerEvent) -> Bool {
+  first = @click_elsewhere else return false
+  event.time_stamp - first.milliseconds <= double_click_milliseconds
+    and (event.client_x - first.x).abs() <= double_click_pixels
+    and (event.client_y - first.y).abs() <= double_click_pixels
 }
 
 pub fn press_key(event: KeyEvent) {

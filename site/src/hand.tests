@@ -72,3 +72,16 @@ test "two quick clicks on the desk itself are two presses, once the stamp has re
 
   expect tab.count(css(".drops .spent")) == 2
 }
+
+test "a double click beside a dialog closes it, and doesn't stamp the desk" {
+  set_time_limit(120s)
+  tab = open_office("/")
+  tab.point_at(css("#surface"), 200.0, 900.0)
+  tab.press("c")
+  for _ in 0..2 {
+    tab.pointer_down()
+    tab.pointer_up()
+  }
+
+  expect tab.count(css("dialog")) == 0 and tab.count(css(".drops .spent")) == 0
+}

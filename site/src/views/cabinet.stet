@@ -2,11 +2,12 @@
 import widgets/dialog
 import ../cases/cases { cases }
 import ../game
+import ../hand
 import ../progress
 import ./seals { SealRow }
 
 pub view Cabinet() {
-  <dialog.Dialog aria-label="The filing cabinet" on.close={game.show(none)}>
+  <dialog.Dialog aria-label="The filing cabinet" on.close={game.show(none)} on.pointerdown={hand.note_click_elsewhere(event)}>
     <h2>"The filing cabinet"</h2>
     <ol>
       for index, case in cases key index {
