@@ -89,3 +89,13 @@ test "asking the clerk once a case is won costs no seal" {
   wait(2s)
   expect tab.is_visible("Filed in triplicate")
 }
+
+test "the ring doesn't say \"now\" while the stamp is still re-inking" {
+  set_time_limit(120s)
+  tab = open_office("/")
+  tab.press("h")
+  wait(950ms)
+  tab.press("space")
+  obey(tab)
+  expect tab.texts(css(".remark")) == ["Approved A."]
+}

@@ -81,3 +81,21 @@ test "an application isn't called hopeless while a plan can still finish it" {
     expect application.stamp(press)
   }
 }
+
+test "advice doesn't lean on a box that only arrives after the ring has begun to say \"now\"" {
+  var application = Application(deal_of(cases[1], 104).paperwork), advice = List<Press>()
+  for (time, x, y) in [(20040, 1782, 972), (42480, 667, 899)] {
+    expect application.stamp(Press { time, point: Point { x, y } })
+  }
+
+  for (time, x, y) in [(66600, 508, 952), (72000, 658, 1331)] {
+    advice.push(Press { time, point: Point { x, y } })
+  }
+
+  slip = Point { x: each(-wobble, 0, wobble), y: each(-wobble, 0, wobble) }
+  for press in clerk.advise(application, 42480, advice) else [] {
+    expect application.stamp(Press { time: press.time - leeway, point: press.point.plus(slip) })
+  }
+
+  expect application.status() == :granted
+}
