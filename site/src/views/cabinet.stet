@@ -7,7 +7,11 @@ import ../progress
 import ./seals { SealRow }
 
 pub view Cabinet() {
-  <dialog.Dialog aria-label="The filing cabinet" on.close={game.show(none)} on.pointerdown={hand.note_click_elsewhere(event)}>
+  <dialog.Dialog
+    aria-label="The filing cabinet"
+    on.close={game.show(none)}
+    on.pointerdown={hand.note_click_elsewhere(event)}
+  >
     <h2>"The filing cabinet"</h2>
     <ol>
       for index, case in cases key index {

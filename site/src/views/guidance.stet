@@ -6,7 +6,12 @@ import ../hand
 import ../keyboard
 
 pub view Guidance() {
-  <dialog.Dialog class="guidance" aria-label="How to play" on.close={game.show(none)} on.pointerdown={hand.note_click_elsewhere(event)}>
+  <dialog.Dialog
+    class="guidance"
+    aria-label="How to play"
+    on.close={game.show(none)}
+    on.pointerdown={hand.note_click_elsewhere(event)}
+  >
     <h2 tabindex="-1" autofocus>"Guidance for applicants"</h2>
     <p>
       "Get the last permit on the list before your ink runs out. Click or tap the desk to stamp, or "
