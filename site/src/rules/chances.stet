@@ -55,13 +55,16 @@ pub spec fn turns_on_the_quarter(track: Track) -> Bool { track.lead.floor_mod(le
 // chance promised.
 spec fn is_forgiving(paperwork: Paperwork, chance: Chance) -> Bool {
   every press: Press {
-    is_near = (press.time - chance.time).abs() <= hour / 4
-      and (press.point.x - chance.point.x).abs() <= wobble
-      and (press.point.y - chance.point.y).abs() <= wobble
-    if is_near {
+    if is_near(press, Press { time: chance.time, point: chance.point }) {
       not is_canceling(paperwork, press) and hits_all(paperwork, chance.targets, press)
     }
   }
+}
+
+pub spec fn is_near(made: Press, meant: Press) -> Bool {
+  (made.time - meant.time).abs() <= hour / 4
+    and (made.point.x - meant.point.x).abs() <= wobble
+    and (made.point.y - meant.point.y).abs() <= wobble
 }
 
 // A patch for each set of boxes that overlap, including each box by itself.

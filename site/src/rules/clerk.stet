@@ -1,6 +1,6 @@
 // The clerk searches for a short sequence of presses that a person could follow. It keeps only the
 // most promising lines after each press, so it can miss a way that exists.
-import ./application { Application }
+import ./application { Application, presses_of }
 import ./chances { Chance, chances, leeway }
 import ./deal { finishes }
 import ./office_time { cycle, minute }
@@ -8,6 +8,7 @@ import ./outlook { counts, fewest_presses, wanted }
 import ./paperwork { Form }
 import ./permit { Permit }
 import ./sheet { Press }
+import ./slips { survives_slips }
 
 // The time that a person is given to move the stamp from one press to the next.
 pub const reaching_time = 90 * minute
@@ -37,6 +38,10 @@ pub fn find_plan(application: Application, now: Int) -> List<Press>? {
 pub fn advise(application: Application, now: Int, earlier: [Press]) -> List<Press>? {
   claim if result is some(plan) {
     finishes(application, plan) and finishes(application, delayed(plan))
+  }
+
+  claim if result is some(plan) {
+    survives_slips(application.paperwork, presses_of(application.entries), plan)
   }
 
   ahead = earlier.filter(press => now <= press.time + leeway)
