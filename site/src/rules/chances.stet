@@ -49,7 +49,7 @@ pub fn chances(paperwork: Paperwork) -> List<Chance> {
   found
 }
 
-pub spec fn turns_on_the_quarter(track: Track) -> Bool { track.lead.floor_mod(leeway) == 0 }
+pub fn turns_on_the_quarter(track: Track) -> Bool { track.lead.floor_mod(leeway) == 0 }
 
 // A press that's a quarter of an hour early or late, and a little off, still does all that the
 // chance promised.
@@ -94,6 +94,17 @@ fn patches(paperwork: Paperwork, time: Int) -> List<Patch> {
   found
 }
 
+// Whether a press would land in one of the sheet's boxes, even from an unsteady hand.
+pub fn is_sure_hit(sheet: Sheet, field: Field, press: Press) -> Bool {
+  claim if result and is_in_step(sheet.track, press.time) {
+    every made: Press {
+      if is_near(made, press) { sheet.is_hit(field, made) }
+    }
+  }
+
+  sure_area(sheet, field, press.time) is some(area) and area.has(press.point)
+}
+
 // The part of the desk that a box covers for the whole of the leeway. The dealer's tracks turn
 // round only at multiples of the leeway, so three samples take in the whole movement.
 fn sure_area(sheet: Sheet, field: Field, time: Int) -> Rect? {
@@ -110,6 +121,12 @@ fn sure_area(sheet: Sheet, field: Field, time: Int) -> Rect? {
 
 // Whether a press would keep clear of the sheet's cancellation box, even from an unsteady hand.
 pub fn is_clear(sheet: Sheet, press: Press) -> Bool {
+  claim if result and is_in_step(sheet.track, press.time) {
+    every made: Press {
+      if is_near(made, press) { not sheet.is_hit(:cancel, made) }
+    }
+  }
+
   not danger_area(sheet, press.time).has(press.point)
 }
 
@@ -158,7 +175,7 @@ spec fn is_around(press: Press, time: Int, area: Rect) -> Bool {
     and area.top - wobble <= press.point.y <= area.bottom + wobble
 }
 
-spec fn is_in_step(track: Track, time: Int) -> Bool {
+pub fn is_in_step(track: Track, time: Int) -> Bool {
   turns_on_the_quarter(track) and time.floor_mod(leeway) == 0
 }
 

@@ -2,13 +2,12 @@
 // most promising lines after each press, so it can miss a way that exists.
 import ./application { Application, presses_of }
 import ./chances { Chance, chances, leeway }
-import ./deal { finishes }
 import ./office_time { cycle, minute }
 import ./outlook { counts, fewest_presses, wanted }
 import ./paperwork { Form }
 import ./permit { Permit }
 import ./sheet { Press }
-import ./slips { survives_slips }
+import ./slips { is_sound, survives_slips }
 
 // The time that a person is given to move the stamp from one press to the next.
 pub const reaching_time = 90 * minute
@@ -37,10 +36,6 @@ pub fn find_plan(application: Application, now: Int) -> List<Press>? {
 // search wouldn't count on a press that's only moments away.
 pub fn advise(application: Application, now: Int, earlier: [Press]) -> List<Press>? {
   claim if result is some(plan) {
-    finishes(application, plan) and finishes(application, delayed(plan))
-  }
-
-  claim if result is some(plan) {
     survives_slips(application.paperwork, presses_of(application.entries), plan)
   }
 
@@ -52,16 +47,6 @@ pub fn advise(application: Application, now: Int, earlier: [Press]) -> List<Pres
 
   fresh = try find_plan(application, now)
   if is_sound(application, fresh) { fresh } else { none }
-}
-
-// The ring says "now" until a leeway after a press's time, so the plan has to work then too. It may
-// not, if the player won a permit sooner than the clerk had meant.
-fn is_sound(application: Application, plan: [Press]) -> Bool {
-  finishes(application, plan) and finishes(application, delayed(plan))
-}
-
-fn delayed(plan: [Press]) -> List<Press> {
-  plan.map(press => Press { ..press, time: press.time + leeway })
 }
 
 // The best lines that are one press longer, and that the ink left after it could still finish.

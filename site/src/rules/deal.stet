@@ -24,7 +24,7 @@ pub fn works(paperwork: Paperwork, plan: [Press]) -> Bool {
   finishes(Application(paperwork), plan)
 }
 
-pub fn finishes(start: Application, plan: [Press]) -> Bool {
+fn finishes(start: Application, plan: [Press]) -> Bool {
   claim result == wins(start.paperwork, presses_of(start.entries) + plan)
   claim if result { plan.size <= start.ink_left() }
 

@@ -6,12 +6,9 @@ import ../rules/sheet { Press, stamp_radius }
 // Where the clerk would press. An outer ring closes on it over the last three hours.
 pub view ChalkRing(press: Press) {
   live wait = max(press.time - game.now, 0)
+  live is_due = @wait <= leeway and game.application.can_press(game.now)
 
-  <g
-    class="chalk"
-    class.due={@wait <= leeway}
-    transform="translate({press.point.x} {press.point.y})"
-  >
+  <g class="chalk" class.due={@is_due} transform="translate({press.point.x} {press.point.y})">
     for stroke in 0..2 {
       <g class.edge={stroke == 0}>
         <circle r={stamp_radius + 14}/>
@@ -19,7 +16,7 @@ pub view ChalkRing(press: Press) {
       </g>
     }
     <text y="20">
-      if @wait <= leeway { "now" } else { "{@wait.ceil_div(hour)}" }
+      if @is_due { "now" } else { "{@wait.ceil_div(hour)}" }
     </text>
   </g>
 }
