@@ -10,6 +10,7 @@ import ./layout { Field, Layout }
 import ./office_time { cycle, hour }
 import ./paperwork { Form, Paperwork }
 import ./sheet { Press, Sheet, desk }
+import ./slips { is_sound, survives_slips }
 import ./track { Track }
 
 // A form that has no sheet yet.
@@ -40,6 +41,9 @@ pub fn deal(recipe: Recipe, seed: Int) -> Deal? {
     are_as_ordered(found.paperwork.forms, recipe) and found.paperwork.ink == recipe.ink
   }
 
+  // A Deal's own claim would be met by a plan that only a machine could follow.
+  claim if result is some(found) { survives_slips(found.paperwork, [], found.plan) }
+
   var rng = random.new(seed)
   for _ in 0..rounds {
     proposals = List.filled_by(proposals_in_a_round, _ => propose(recipe, edit rng))
@@ -51,7 +55,8 @@ pub fn deal(recipe: Recipe, seed: Int) -> Deal? {
     tight = Paperwork { forms, ink: recipe.meetings.size }
     plan = clerk.find_plan(Application(tight), 0) else continue
     if plan.size < recipe.meetings.size { continue }
-    if Deal.of(Paperwork { forms, ink: recipe.ink }, plan) is some(found) { return found }
+    found = Deal.of(Paperwork { forms, ink: recipe.ink }, plan) else continue
+    if is_sound(Application(found.paperwork), found.plan) { return found }
   }
 
   none
