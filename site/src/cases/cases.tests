@@ -99,3 +99,18 @@ test "advice doesn't lean on a box that only arrives after the ring has begun to
 
   expect application.status() == :granted
 }
+
+test "the clerk doesn't give up a second before a press that would win" {
+  var application = Application(deal_of(cases[3], 7).paperwork)
+  for (time, x, y) in [(10800, 1802, 1385), (29700, 1093, 398)] {
+    expect application.stamp(Press { time, point: Point { x, y } })
+  }
+
+  expect clerk.advise(application, 55800 - hour, [])?.size == 3
+}
+
+test "the clerk doesn't give up on a way that begins with an unpromising press" {
+  var application = Application(deal_of(cases[1], 7).paperwork)
+  expect application.stamp(Press { time: 19200, point: Point { x: 1670, y: 1004 } })
+  expect clerk.advise(application, 25260, [])?.size == 3
+}
