@@ -114,3 +114,28 @@ test "the clerk doesn't give up on a way that begins with an unpromising press" 
   expect application.stamp(Press { time: 19200, point: Point { x: 1670, y: 1004 } })
   expect clerk.advise(application, 25260, [])?.size == 3
 }
+
+test "a way that the clerk sees at one time, it sees at any time up to that way's first press" {
+  set_time_limit(120s)
+  case = cases[each(0..cases.size)]
+  seed = each(4..8)
+  var rng = random.new(seed), application = Application(deal_of(case, seed).paperwork)
+  var now = rng.below(cycle)
+  first_box = application.paperwork.forms[0].sheet.box_at(:approve, now)
+  expect application.stamp(Press { time: now, point: first_box.center() })
+  while application.status() == :open {
+    times = List.filled_by(12, hours => now + hours * hour)
+    answers = times.map(time => clerk.advise(application, time, []))
+    ways = answers.filter_map(it => it)
+    for way in ways {
+      for index, time in times {
+        if time <= way[0].time { expect answers[index] is not none }
+      }
+    }
+
+    press = (rng.choice(ways) else return)[0]
+    expect clerk.advise(application, press.time, []) is not none
+    expect application.stamp(press)
+    now = press.time
+  }
+}
