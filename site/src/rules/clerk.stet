@@ -1,9 +1,8 @@
-// The clerk searches for a short sequence of presses that a person could follow. It keeps only the
-// most promising lines after each press, so it can miss a way that exists.
-import ./application { Application, presses_of }
+// The clerk searches for the shortest sequence of presses that a person could follow.
+import ./application { Application, presses_of, reinking_time }
 import ./chances { Chance, chances, leeway }
 import ./office_time { cycle, minute }
-import ./outlook { counts, fewest_presses, wanted }
+import ./outlook { counts, fewest_presses }
 import ./paperwork { Form }
 import ./permit { Permit }
 import ./sheet { Press }
@@ -12,28 +11,33 @@ import ./slips { is_sound, survives_slips }
 // The time that a person is given to move the stamp from one press to the next.
 pub const reaching_time = 90 * minute
 
-const lines_kept = 64
+// Some presses, the time of the last, and the permits that they're sure to leave.
+data Line { presses: List<Press>, time: Int, permits: List<Permit> }
 
-// Some presses, the time of the last, and the permits that they're sure to leave. A line with a
-// lower rank is more promising.
-data Line { presses: List<Press>, time: Int, permits: List<Permit>, rank: (Int, Int, Int) }
+// Presses that finish the application with the ink that it has left. The first comes at least
+// `notice` after `now`.
+pub fn find_plan(application: Application, now: Int, notice: Int = reaching_time) -> List<Press>? {
+  var earliest = now + notice
+  if application.entries.last() is some(last) {
+    earliest = max(earliest, last.press.time + reinking_time)
+  }
 
-// Presses that finish the application from `now`, with the ink that it has left.
-pub fn find_plan(application: Application, now: Int) -> List<Press>? {
   forms = application.paperwork.forms
   options = chances(application.paperwork)
-  var lines: List<Line> = [line_of(forms, [], now, application.permits)]
-  for ink_after in reverse 0..application.ink_left() {
-    lines = extend(forms, lines, options, ink_after)
-    finished = lines.filter(line => line.permits[forms.size - 1] is :issued(_))
-    if finished.min_by(line => line.time) is some(line) { return line.presses }
+  start = Line { presses: [], time: earliest - reaching_time, permits: application.permits }
+
+  // Each length has a search of its own, since ink to spare would keep far more lines alive.
+  for length in 1..=application.ink_left() {
+    var lines: List<Line> = [start]
+    for ink_after in reverse 0..length { lines = extend(forms, lines, options, ink_after) }
+    if lines.min_by(line => line.time) is some(line) { return line.presses }
   }
 
   none
 }
 
-// What to advise now. An earlier plan is kept for as long as the rest of it works, since a fresh
-// search wouldn't count on a press that's only moments away.
+// What to advise now. An earlier plan is kept for as long as the rest of it works, so that the
+// ring stays put. A new one gives the player time to reach it, unless only haste can win.
 pub fn advise(application: Application, now: Int, earlier: [Press]) -> List<Press>? {
   claim if result is some(plan) {
     survives_slips(application.paperwork, presses_of(application.entries), plan)
@@ -45,30 +49,36 @@ pub fn advise(application: Application, now: Int, earlier: [Press]) -> List<Pres
     if is_sound(application, rest) { return rest }
   }
 
-  fresh = try find_plan(application, now)
+  fresh = find_plan(application, now) else try find_plan(application, now, notice: 0)
   if is_sound(application, fresh) { fresh } else { none }
 }
 
-// The best lines that are one press longer, and that the ink left after it could still finish.
+// The lines that are one press longer, that the ink left after it could still finish, and that no
+// other is as good as.
 fn extend(forms: [Form], lines: [Line], options: [Chance], ink_after: Int) -> List<Line> {
-  // Of the lines that hold the same permits at the same hour, only the best is worth keeping.
-  var best = Map<(Int, List<Bool>), Line>()
+  // Lines can be compared only if they end with the sheets in the same places.
+  var by_clock = Map<Int, List<Line>>()
   for line in lines {
     for chance in options {
       next = follow(forms, line, chance) else continue
-      if next.rank.0 > ink_after { continue }
-      key = (chance.time, next.permits.map(permit => permit.is_valid(next.time)))
-      if best.get(key) is some(rival) and (rival.rank, rival.time) <= (next.rank, next.time) {
-        continue
-      }
-
-      best[key] = next
+      if fewest_presses(forms, next.permits, next.time) > ink_after { continue }
+      edit rivals = by_clock.get_or_insert(chance.time, [])
+      if rivals.any(rival => rival.is_as_good_as(next)) { continue }
+      rivals.retain(rival => not next.is_as_good_as(rival))
+      rivals.push(next)
     }
   }
 
-  var kept = best.values().sorted_by(line => (line.rank, line.time))
-  kept.truncate(lines_kept)
-  kept
+  by_clock.values().flat_map(it => it)
+}
+
+fn Line.is_as_good_as(self, other: Line) -> Bool {
+  @time <= other.time
+    and every form in 0..@permits.size { @time_left(form) >= other.time_left(form) }
+}
+
+fn Line.time_left(self, form: Int) -> Int {
+  if @permits[form] is :issued(until) { max(until - @time, 0) } else { 0 }
 }
 
 // Takes a chance when it next comes round, if all its targets would count. The press might be late
@@ -85,26 +95,5 @@ fn follow(forms: [Form], line: Line, chance: Chance) -> Line? {
     permits[target.form] = :issued(time - leeway + forms[target.form].lifetime)
   }
 
-  line_of(forms, line.presses + [Press { time, point: chance.point }], time, permits)
-}
-
-// Ranks a line by the presses that it must still make, then by the permits that it lacks, and then
-// by how fresh the useful ones are.
-fn line_of(
-  forms: [Form],
-  take presses: List<Press>,
-  time: Int,
-  take permits: List<Permit>,
-) -> Line {
-  var lacking = 0, time_left = 0
-  for index, is_wanted in wanted(forms, permits, time) {
-    if not is_wanted { continue }
-    match permits[index] {
-      :issued(until) if time < until => time_left += until - time
-      else => lacking += 1
-    }
-  }
-
-  rank = (fewest_presses(forms, permits, time), lacking, -time_left)
-  Line { presses, time, permits, rank }
+  Line { presses: line.presses + [Press { time, point: chance.point }], time, permits }
 }

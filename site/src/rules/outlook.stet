@@ -16,7 +16,7 @@ pub fn counts(forms: [Form], permits: [Permit], target: Target, time: Int) -> Bo
 }
 
 // For each form, whether it's the goal, or is needed by a wanted form whose permit isn't valid.
-pub fn wanted(forms: [Form], permits: [Permit], time: Int) -> List<Bool> {
+fn wanted(forms: [Form], permits: [Permit], time: Int) -> List<Bool> {
   var is_wanted = List.filled_by(forms.size, index => index == forms.size - 1)
   for index, form in reverse forms {
     if not is_wanted[index] or permits[index].is_valid(time) { continue }
