@@ -99,3 +99,20 @@ test "the ring doesn't say \"now\" while the stamp is still re-inking" {
   obey(tab)
   expect tab.texts(css(".remark")) == ["Approved A."]
 }
+
+// The radius of the smallest thing that's chalked, which is what a player aims for.
+fn target_radius(tab: BrowserTab) -> Int {
+  radii = List.filled_by(100, it => it).filter(it => tab.count(css(".chalk [r='{it}']")) > 0)
+  radii.first() else panic("nothing is chalked")
+}
+
+test "a press that's well inside the clerk's target doesn't hit a red box" {
+  set_time_limit(120s)
+  tab = open_office("/?case=6&desk=2")
+  tab.press("h")
+  off_center = target_radius(tab) * 2 / 3
+  expect becomes_true(15s, () => tab.texts(css(".chalk text")) == ["now"])
+  (x, y) = offset(tab, ".chalk")
+  stamp_at(tab, (x, y + off_center))
+  expect tab.texts(css(".remark")) == ["Approved A and B."]
+}
