@@ -116,3 +116,21 @@ test "a press that's well inside the clerk's target doesn't hit a red box" {
   stamp_at(tab, (x, y + off_center))
   expect tab.texts(css(".remark")) == ["Approved A and B."]
 }
+
+test "the whole of the clerk's target is good, out to each of its edges" {
+  set_time_limit(240s)
+  (case, across, down) = each((2, -1, 0), (3, 0, -1), (5, 1, 0), (6, 0, 1))
+  tab = open_office("/?case={case}")
+  tab.set_frame_rate(10)
+  tab.press("3")
+  tab.press("h")
+  radius = target_radius(tab)
+  for _ in first_deal(case - 1).plan {
+    expect becomes_true(15s, () => tab.texts(css(".chalk text")) == ["now"])
+    (x, y) = offset(tab, ".chalk")
+    stamp_at(tab, (x + across * radius, y + down * radius))
+  }
+
+  wait(2s)
+  expect tab.texts(css(".file h2")) == ["Granted"]
+}
