@@ -24,7 +24,7 @@ test "a missed ring moves on, and starting over sends the clerk away" {
   tab = open_office("/")
   tab.press("h")
   first = tab.texts(css(".advice"))
-  expect first[0].starts_with("The clerk says to press in the chalk ring")
+  expect first[0].starts_with("The clerk says to press on the chalk spot")
   wait(14s)
   expect tab.texts(css(".advice")) != first and tab.count(css(".chalk")) == 1
   tab.click("Start over")
@@ -114,7 +114,7 @@ test "a press that's well inside the clerk's target doesn't hit a red box" {
   expect becomes_true(15s, () => tab.texts(css(".chalk text")) == ["now"])
   (x, y) = offset(tab, ".chalk")
   stamp_at(tab, (x, y + off_center))
-  expect tab.texts(css(".remark")) == ["Approved A and B."]
+  expect tab.texts(css(".remark")) == ["Approved A and B. Couldn’t renew D without a valid permit."]
 }
 
 test "the whole of the clerk's target is good, out to each of its edges" {

@@ -1,9 +1,10 @@
 import ../game
-import ../rules/chances { leeway }
+import ../rules/chances { leeway, wobble }
 import ../rules/office_time { hour }
 import ../rules/sheet { Press, stamp_radius }
 
-// Where the clerk would press. An outer ring closes on it over the last three hours.
+// Where the clerk would press. The spot is as much as it has checked, and the ring only helps to
+// find it. An outer ring closes on that over the last three hours.
 pub view ChalkRing(press: Press) {
   live wait = max(press.time - game.now, 0)
   live is_due = @wait <= leeway and game.application.can_press(game.now)
@@ -15,7 +16,8 @@ pub view ChalkRing(press: Press) {
         <circle class="closing" r={stamp_radius + 14 + min(@wait, 3 * hour) * 70 / hour}/>
       </g>
     }
-    <text y="20">
+    <circle class="spot" r={wobble}/>
+    <text y={-stamp_radius - 38}>
       if @is_due { "now" } else { "{@wait.ceil_div(hour)}" }
     </text>
   </g>

@@ -26,5 +26,5 @@ fn tip() -> Text {
   if not advice.is_wanted { return game.case.advice }
   press =
     advice.next_press else return "The clerk can’t see a way from here, and suggests starting over."
-  "The clerk says to press in the chalk ring as it closes, on {timestamp(press.time)}."
+  "The clerk says to press on the chalk spot as the ring closes, on {timestamp(press.time)}."
 }
