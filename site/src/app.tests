@@ -217,3 +217,11 @@ test "presses on the bare desk are numbered, and just enough ink isn't called to
 
   expect tab.texts(css(".blotter .serial")) == ["1", "2", "3", "4"]
 }
+
+test "a small phone that's held sideways shows the bottom of the desk" {
+  set_time_limit(120s)
+  tab = open_office("/")
+  tab.resize(640, 360)
+  surface = tab.bounding_box(css("#surface"))
+  expect surface.y + surface.height <= 360.0
+}
