@@ -225,3 +225,18 @@ test "a small phone that's held sideways shows the bottom of the desk" {
   surface = tab.bounding_box(css("#surface"))
   expect surface.y + surface.height <= 360.0
 }
+
+// A touch on the desk is a press, so it can't also be the way to scroll to the rest of it.
+test "the whole desk shows, at a size that can be played, in a window of any shape" {
+  set_time_limit(240s)
+  tab = open_office("/?case=6")
+  for width in [320, 568, 640, 667, 844, 1000, 1366, 2560] {
+    for height in [280, 360, 500, 700, 1024, 1440] {
+      tab.resize(width, height)
+      surface = tab.bounding_box(css("#surface"))
+      expect surface.x >= 0.0 and surface.x + surface.width <= F64(width)
+      expect surface.y >= 0.0 and surface.y + surface.height <= F64(height)
+      expect surface.width >= 240.0
+    }
+  }
+}
