@@ -1,6 +1,9 @@
 .desk-frame {
   position: relative;
   container-type: inline-size;
+  /* A touch on the desk can't scroll it, so it has to fit beneath the masthead. */
+  max-width: calc((100dvh - 68px) * 4 / 3);
+  margin-inline: auto;
   padding: var(--desk-edge);
   border-radius: 14px;
   background:
