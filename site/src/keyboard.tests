@@ -97,3 +97,10 @@ test "starting over ends a pause" {
   wait(1s)
   expect clock_hand(tab) > 0
 }
+
+test "? lists the keys in a window that's half of a laptop's screen" {
+  tab = open_office("/")
+  tab.resize(683, 700)
+  tab.press("?")
+  expect tab.is_visible("Slow pace")
+}
