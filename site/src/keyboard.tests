@@ -104,3 +104,14 @@ test "? lists the keys in a window that's half of a laptop's screen" {
   tab.press("?")
   expect tab.is_visible("Slow pace")
 }
+
+test "every key is listed at any width, and the list fits its dialog" {
+  set_time_limit(120s)
+  tab = open_office("/")
+  tab.press("?")
+  for width in [1280, 760, 500, 320] {
+    tab.resize(width, 800)
+    for command in commands { expect tab.has_text(css("dialog"), command.label) }
+    expect not tab.overflows_horizontally(css("dialog, dialog div"))
+  }
+}
