@@ -10,8 +10,6 @@ li { display: grid; grid-template-columns: 46px 1fr; align-items: center; gap: 1
 .cancel { color: var(--cancel); background: #ffcac4; }
 .overlap { color: white; background: #f0d640; }
 
-.keys { display: block; columns: 3; column-gap: 28px; margin: 14px 0; }
+.keys { display: block; columns: 3 10rem; column-gap: 28px; margin: 14px 0; }
 .keys :global(div) { padding-block: 4px; break-inside: avoid; }
 .guidance p { color: var(--ink); }
-
-@media (max-width: 760px) { .keys { display: none; } }
