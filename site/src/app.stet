@@ -3,6 +3,7 @@ import site
 import ./game
 import ./hand
 import ./keyboard
+import ./progress
 import ./rules/attempt { Attempt }
 import ./sound
 import ./views/cabinet { Cabinet }
@@ -22,6 +23,9 @@ claim before game.bring_down(press) { press.time == game.now }
 claim before game.bring_down(press) {
   game.is_demonstrating or (press.point == hand.position and not game.is_paused)
 }
+
+// Seals go to the case on the desk.
+claim before progress.record(case_index, _) { case_index == game.case_index }
 
 view Page() {
   <div

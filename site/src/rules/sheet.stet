@@ -13,7 +13,15 @@ pub data Press { time: Int, point: Point }
 pub data Sheet { layout: Layout, track: Track }
 
 // Where the paper lies on the desk.
-pub fn Sheet.paper_at(self, time: Int) -> Rect { @layout.paper().moved(@track.position(time)) }
+pub fn Sheet.paper_at(self, time: Int) -> Rect {
+  claim every point: Point {
+    result.has(point)
+      == (0 <= point.x - @track.x_at(time) <= @layout.width
+        and 0 <= point.y - @track.y_at(time) <= @layout.height)
+  }
+
+  @layout.paper().moved(@track.position(time))
+}
 
 // Where one of its boxes lies on the desk.
 pub fn Sheet.box_at(self, field: Field, time: Int) -> Rect {
