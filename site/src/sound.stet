@@ -21,6 +21,15 @@ const bells = [784.0, 988.0, 1175.0, 1568.0]
 
 pub fn toggle() { @muted.set(not @is_muted) }
 
+// A finger earns the right to sound only as it lifts, so the first tap's noise has to wait for
+// that.
+pub action wake() {
+  restart if running
+
+  context = @audio else return
+  if context.state == :suspended { await context.resume() }
+}
+
 pub fn play_press(entry: Entry) {
   play(thud)
   play(clack)

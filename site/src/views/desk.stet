@@ -8,6 +8,7 @@ import ../rules/application { Entry }
 import ../rules/geometry { Rect }
 import ../rules/outlook { Highlight, highlights, overlaps }
 import ../rules/sheet { Sheet, desk }
+import ../sound
 import ./chalk { ChalkRing }
 import ./paper { Area, Impression, Paper, caption }
 import ./stamp { Stamp }
@@ -31,6 +32,7 @@ pub view Desk() {
       aria-label="Forms sliding on their tracks"
       on.pointermove={hand.follow(event)}
       on.pointerdown={hand.press_at(event)}
+      on.pointerup={sound.wake()}
     >
       <Blotter/>
       <Sheets/>
