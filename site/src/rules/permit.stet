@@ -30,6 +30,7 @@ pub fn are_valid(needs: [Size], permits: [Permit], time: Int) -> Bool {
 pub fn marks_of(paperwork: Paperwork, before: [Permit], press: Press) -> List<Mark?> {
   require before.size == paperwork.forms.size
   claim are_fair(result, paperwork, before, press)
+  claim every index, form in paperwork.forms { result[index]?.spot == form.sheet.mark(press) }
 
   is_canceled = paperwork.forms.any(form => form.sheet.field_hit(press) == :cancel)
   List.filled_by(before.size, index => {
