@@ -32,15 +32,12 @@ pub fn is_sound(application: Application, plan: [Press]) -> Bool {
   first = plan.first() else return false
   has_ink = application.can_press(first.time) and plan.size <= application.ink_left()
   if not (has_ink and is_unhurried(plan) and gains_goal(application, plan)) { return false }
-  prove follows(application.paperwork, past, plan, plan)
   prove every made: List<Press> {
     if follows(application.paperwork, past, made, plan) {
       has_win(application.paperwork, past + made)
     }
   } by {
     if follows(application.paperwork, past, made, plan) {
-      stays_on_course(application.paperwork, past, made, plan)
-      prove holds_goal(application.paperwork, past + made)
       stays_open(application.paperwork, past + made)
     }
   }
@@ -68,7 +65,6 @@ fn gains_goal(application: Application, plan: [Press]) -> Bool {
   paperwork = application.paperwork
   var permits = application.permits
   for done, press in plan {
-    invariant permits.size == paperwork.forms.size
     invariant every made: List<Press> {
       if made.size == done and is_on_course(past, made, plan) {
         are_held(paperwork, past + made, permits)
@@ -82,9 +78,7 @@ fn gains_goal(application: Application, plan: [Press]) -> Bool {
       }
     } by {
       if made.size == done + 1 and is_on_course(past, made, plan) {
-        prove past + made == past + made[..done] + [made[done]]
         prove is_on_course(past, made[..done], plan)
-        prove are_held(paperwork, past + made[..done], permits)
       }
     }
 
@@ -181,9 +175,4 @@ proof fn stays_open(paperwork: Paperwork, presses: [Press]) {
   }
 
   if presses.size > 0 { stays_open(paperwork, presses[..presses.size - 1]) }
-}
-
-proof fn stays_on_course(paperwork: Paperwork, past: [Press], made: [Press], plan: [Press]) {
-  require follows(paperwork, past, made, plan) and is_unhurried(plan)
-  claim is_on_course(past, made, plan)
 }
