@@ -1,0 +1,99 @@
+// Players send addresses to their friends, so the desks here are fixed for good. If one of these
+// tests fails, undo the change to the dealer, the clerk's search or the case. Don't record it anew.
+import fnv
+import test_tabs
+import ../playing { offset, open_office }
+import ../rules/deal { Deal }
+import ../rules/dealer
+import ./cases { cases }
+
+// Cases are numbered from 1, as they are in an address.
+fn desk_at(case: Int, desk: Int) -> Deal {
+  dealer.deal(cases[case - 1].recipe(), desk) else panic("no deal")
+}
+
+// Each sheet's layout, the two ends of its track and its lead.
+fn sheets_of(deal: Deal) -> List<Text> {
+  deal.paperwork.forms.map(form => {
+    (start, end) = (form.sheet.track.start, form.sheet.track.end)
+    "{form.sheet.layout.name} {start.x},{start.y} {end.x},{end.y} {form.sheet.track.lead}"
+  })
+}
+
+// A hash of the desks' sheets, terms and ink, and of how many presses the clerk takes on each.
+fn fingerprint(case: Int, desks: [Int]) -> u32 {
+  lines = desks.map(desk => {
+    deal = desk_at(case, desk)
+    terms = deal.paperwork.forms.map(
+      form => form.needs.map(need => "{need} ").join("") + "{form.lifetime}"
+    )
+    "{sheets_of(deal).join(";")}|{terms.join(";")}|{deal.paperwork.ink}|{deal.plan.size}"
+  })
+
+  fnv.hash_32(lines.join("\n"))
+}
+
+test "the desks numbered 0 to 199 are the ones that they always were" {
+  set_time_limit(120s)
+  (case, recorded) = each(
+    (1, 3193570984),
+    (2, 93467420),
+    (3, 2498075085),
+    (4, 3787802747),
+    (5, 630066657),
+    (6, 2301641068),
+  )
+
+  expect fingerprint(case, List.filled_by(200, desk => desk)) == recorded
+}
+
+test "so are each case's first desk, and desks with large or negative numbers" {
+  (case, recorded) = each(
+    (1, 3159371708),
+    (2, 599616592),
+    (3, 3848302482),
+    (4, 525225806),
+    (5, 3483934102),
+    (6, 3031831789),
+  )
+
+  desks = [
+    cases[case - 1].first_seed,
+    54_321,
+    500_000,
+    999_999,
+    1_000_000,
+    -1,
+    Int.min_value(),
+    Int.max_value(),
+  ]
+  expect fingerprint(case, desks) == recorded
+}
+
+test "case 1, desk 142 and case 4, desk 85 have the same sheets on the same tracks" {
+  expect sheets_of(desk_at(1, 142)) == [
+    "right_page 269,78 1149,738 4500",
+    "right_slip 649,947 1529,287 12600",
+    "right_page 495,857 1695,857 6300",
+    "right_page 197,44 197,1044 17100",
+  ]
+  expect sheets_of(desk_at(4, 85)) == [
+    "right_page 21,51 21,1051 5400",
+    "high_trap 626,579 1826,579 33300",
+    "high_trap 943,29 1823,689 39600",
+    "left_page 646,1031 1526,371 4500",
+    "left_page 197,389 1297,389 39600",
+    "right_slip 32,891 912,231 36900",
+    "right_slip 1119,54 1119,1054 32400",
+  ]
+}
+
+test "the page lays the desk that its address names, and gives the clerk's count" with test_tabs {
+  (case, desk, presses) = each((1, 142, 3), (4, 85, 5))
+  tab = open_office("/?case={case}&desk={desk}")
+  expect tab.is_visible("The clerk does it in {presses}.")
+  for index, form in desk_at(case, desk).paperwork.forms {
+    corner = form.sheet.track.position(0)
+    expect offset(tab, ".sheet.form-{index}") == (corner.x, corner.y)
+  }
+}
