@@ -1,6 +1,6 @@
 import random { Rng }
 import ../rules/application { Application, reinking_time }
-import ../rules/chances { chances, leeway, wobble }
+import ../rules/chances { chances, leeway }
 import ../rules/clerk
 import ../rules/deal { Deal, works }
 import ../rules/dealer
@@ -8,6 +8,8 @@ import ../rules/geometry { Point }
 import ../rules/office_time { cycle, hour, minute }
 import ../rules/outlook { fewest_presses }
 import ../rules/sheet { Press, desk }
+
+const wobble = 12
 
 fn deal_of(case: Case, seed: Int) -> Deal { dealer.deal(case.recipe(), seed) else panic("no deal") }
 
@@ -63,7 +65,7 @@ test "after the first case, there isn't the ink to stamp the forms one at a time
 
 test "every meeting that a case's advice tells of can be stamped, on any desk" {
   case = cases[each(0..cases.size)]
-  found = chances(deal_of(case, each(12..20)).paperwork)
+  found = chances(deal_of(case, each(12..20)).paperwork, :tight)
   expect any opening in 0..12 {
     case.meetings.all(meeting => {
       time = (opening + meeting.hours) * hour % cycle

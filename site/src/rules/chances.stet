@@ -7,9 +7,14 @@ import ./regulations { is_canceling }
 import ./sheet { Press, Sheet }
 import ./track { Track, is_between, keeps_its_way }
 
-// A chance still hits its boxes if the press is this early or late, and this far off.
+// A chance still hits its boxes if the press is this early or late.
 pub const leeway = 15 * minute
-pub const wobble = 12
+
+// How far off the press can be as well, both across the desk and down it.
+pub table Room | units: Int {
+  ample        | 30
+  tight        | 12
+}
 
 pub data Target { form: Size, field: Field }
 
@@ -20,23 +25,23 @@ pub data Chance { time: Int, point: Point, targets: List<Target> }
 // A part of the desk that's inside all of these boxes.
 data Patch { area: Rect, targets: List<Target> }
 
-pub fn chances(paperwork: Paperwork) -> List<Chance> {
+pub fn chances(paperwork: Paperwork, room: Room) -> List<Chance> {
   spec is_regular = every form in paperwork.forms { turns_on_the_quarter(form.sheet.track) }
   claim if is_regular {
-    every chance in result { is_forgiving(paperwork, chance) }
+    every chance in result { is_forgiving(paperwork, chance, room) }
   }
 
   var found = List<Chance>()
   for time in 0..cycle by leeway {
     invariant if is_regular {
-      every chance in found { is_forgiving(paperwork, chance) }
+      every chance in found { is_forgiving(paperwork, chance, room) }
     }
 
     prove time.floor_mod(leeway) == 0
-    dangers = paperwork.forms.map(form => danger_area(form.sheet, time))
-    for patch in patches(paperwork, time) {
+    dangers = paperwork.forms.map(form => danger_area(form.sheet, time, room))
+    for patch in patches(paperwork, time, room) {
       invariant if is_regular {
-        every chance in found { is_forgiving(paperwork, chance) }
+        every chance in found { is_forgiving(paperwork, chance, room) }
       }
 
       point = safe_point(patch.area, dangers) else continue
@@ -51,28 +56,28 @@ pub fn chances(paperwork: Paperwork) -> List<Chance> {
 
 pub fn turns_on_the_quarter(track: Track) -> Bool { track.lead.floor_mod(leeway) == 0 }
 
-// A press that's a quarter of an hour early or late, and a little off, still does all that the
-// chance promised.
-spec fn is_forgiving(paperwork: Paperwork, chance: Chance) -> Bool {
+// A press that's a quarter of an hour early or late, and off by up to the room, still does all that
+// the chance promised.
+spec fn is_forgiving(paperwork: Paperwork, chance: Chance, room: Room) -> Bool {
   every press: Press {
-    if is_near(press, Press { time: chance.time, point: chance.point }) {
+    if is_near(press, Press { time: chance.time, point: chance.point }, room) {
       not is_canceling(paperwork, press) and hits_all(paperwork, chance.targets, press)
     }
   }
 }
 
-pub spec fn is_near(made: Press, meant: Press) -> Bool {
+pub spec fn is_near(made: Press, meant: Press, room: Room) -> Bool {
   (made.time - meant.time).abs() <= hour / 4
-    and (made.point.x - meant.point.x).abs() <= wobble
-    and (made.point.y - meant.point.y).abs() <= wobble
+    and (made.point.x - meant.point.x).abs() <= room.units
+    and (made.point.y - meant.point.y).abs() <= room.units
 }
 
 // A patch for each set of boxes that overlap, including each box by itself.
-fn patches(paperwork: Paperwork, time: Int) -> List<Patch> {
+fn patches(paperwork: Paperwork, time: Int, room: Room) -> List<Patch> {
   claim if every form in paperwork.forms { is_in_step(form.sheet.track, time) } {
     every patch in result {
       every press: Press {
-        if is_around(press, time, patch.area) { hits_all(paperwork, patch.targets, press) }
+        if is_around(press, time, patch.area, room) { hits_all(paperwork, patch.targets, press) }
       }
     }
   }
@@ -80,7 +85,7 @@ fn patches(paperwork: Paperwork, time: Int) -> List<Patch> {
   var found = List<Patch>()
   for index, form in paperwork.forms {
     for field in [Field.approve, Field.renew] {
-      area = sure_area(form.sheet, field, time) else continue
+      area = sure_area(form.sheet, field, time, room) else continue
       target = Target { form: index, field }
       deeper = found.filter_map(patch => {
         Patch { area: try patch.area.overlap(area), targets: patch.targets + [target] }
@@ -95,55 +100,55 @@ fn patches(paperwork: Paperwork, time: Int) -> List<Patch> {
 }
 
 // Whether a press would land in one of the sheet's boxes, even from an unsteady hand.
-pub fn is_sure_hit(sheet: Sheet, field: Field, press: Press) -> Bool {
+pub fn is_sure_hit(sheet: Sheet, field: Field, press: Press, room: Room) -> Bool {
   claim if result and is_in_step(sheet.track, press.time) {
     every made: Press {
-      if is_near(made, press) { sheet.is_hit(field, made) }
+      if is_near(made, press, room) { sheet.is_hit(field, made) }
     }
   }
 
-  sure_area(sheet, field, press.time) is some(area) and area.has(press.point)
+  sure_area(sheet, field, press.time, room) is some(area) and area.has(press.point)
 }
 
 // The part of the desk that a box covers for the whole of the leeway. The dealer's tracks turn
 // round only at multiples of the leeway, so three samples take in the whole movement.
-fn sure_area(sheet: Sheet, field: Field, time: Int) -> Rect? {
+fn sure_area(sheet: Sheet, field: Field, time: Int, room: Room) -> Rect? {
   claim if result is some(area) and is_in_step(sheet.track, time) {
     every press: Press {
-      if is_around(press, time, area) { sheet.is_hit(field, press) }
+      if is_around(press, time, area, room) { sheet.is_hit(field, press) }
     }
   }
 
   proof stays_within_samples(sheet.track, time)
   early = try sheet.box_at(field, time - leeway).overlap(sheet.box_at(field, time))
-  (try early.overlap(sheet.box_at(field, time + leeway))).grown(-wobble)
+  (try early.overlap(sheet.box_at(field, time + leeway))).grown(-room.units)
 }
 
 // Whether a press would keep clear of the sheet's cancellation box, even from an unsteady hand.
-pub fn is_clear(sheet: Sheet, press: Press) -> Bool {
+pub fn is_clear(sheet: Sheet, press: Press, room: Room) -> Bool {
   claim if result and is_in_step(sheet.track, press.time) {
     every made: Press {
-      if is_near(made, press) { not sheet.is_hit(:cancel, made) }
+      if is_near(made, press, room) { not sheet.is_hit(:cancel, made) }
     }
   }
 
-  not danger_area(sheet, press.time).has(press.point)
+  not danger_area(sheet, press.time, room).has(press.point)
 }
 
 // The part of the desk that the cancellation box covers at any moment of the leeway.
-fn danger_area(sheet: Sheet, time: Int) -> Rect {
+fn danger_area(sheet: Sheet, time: Int, room: Room) -> Rect {
   claim if is_in_step(sheet.track, time) {
     every press: Press {
       if (press.time - time).abs() <= leeway and sheet.is_hit(:cancel, press) {
-        result.left + wobble <= press.point.x <= result.right - wobble
-          and result.top + wobble <= press.point.y <= result.bottom - wobble
+        result.left + room.units <= press.point.x <= result.right - room.units
+          and result.top + room.units <= press.point.y <= result.bottom - room.units
       }
     }
   }
 
   proof stays_within_samples(sheet.track, time)
   early = sheet.box_at(:cancel, time - leeway).joined(sheet.box_at(:cancel, time))
-  early.joined(sheet.box_at(:cancel, time + leeway)).grown(wobble)
+  early.joined(sheet.box_at(:cancel, time + leeway)).grown(room.units)
 }
 
 // The middle of the area if that's safe, or else a corner that is.
@@ -168,11 +173,11 @@ spec fn hits_all(paperwork: Paperwork, targets: [Target], press: Press) -> Bool 
   }
 }
 
-// Whether the press is within the leeway of this time, and within a wobble of this area.
-spec fn is_around(press: Press, time: Int, area: Rect) -> Bool {
+// Whether the press is within the leeway of this time, and no further from this area than the room.
+spec fn is_around(press: Press, time: Int, area: Rect, room: Room) -> Bool {
   (press.time - time).abs() <= leeway
-    and area.left - wobble <= press.point.x <= area.right + wobble
-    and area.top - wobble <= press.point.y <= area.bottom + wobble
+    and area.left - room.units <= press.point.x <= area.right + room.units
+    and area.top - room.units <= press.point.y <= area.bottom + room.units
 }
 
 pub fn is_in_step(track: Track, time: Int) -> Bool {

@@ -1,6 +1,6 @@
 // The clerk searches for the shortest sequence of presses that a person could follow.
 import ./application { Application, presses_of, reinking_time }
-import ./chances { Chance, chances, leeway }
+import ./chances { Chance, Room, chances, leeway }
 import ./office_time { cycle, minute }
 import ./outlook { counts, fewest_presses }
 import ./paperwork { Form }
@@ -16,14 +16,19 @@ data Line { presses: List<Press>, time: Int, permits: List<Permit> }
 
 // Presses that finish the application with the ink that it has left. The first comes at least
 // `notice` after `now`.
-pub fn find_plan(application: Application, now: Int, notice: Int = reaching_time) -> List<Press>? {
+pub fn find_plan(
+  application: Application,
+  now: Int,
+  room: Room,
+  notice: Int = reaching_time,
+) -> List<Press>? {
   var earliest = now + notice
   if application.entries.last() is some(last) {
     earliest = max(earliest, last.press.time + reinking_time)
   }
 
   forms = application.paperwork.forms
-  options = chances(application.paperwork)
+  options = chances(application.paperwork, room)
   start = Line { presses: [], time: earliest - reaching_time, permits: application.permits }
 
   // Each length has a search of its own, since ink to spare would keep far more lines alive.
@@ -40,17 +45,18 @@ pub fn find_plan(application: Application, now: Int, notice: Int = reaching_time
 // ring stays put. A new one gives the player time to reach it, unless only haste can win.
 pub fn advise(application: Application, now: Int, earlier: [Press]) -> List<Press>? {
   claim if result is some(plan) {
-    survives_slips(application.paperwork, presses_of(application.entries), plan)
+    survives_slips(application.paperwork, presses_of(application.entries), plan, :tight)
   }
 
   ahead = earlier.filter(press => now <= press.time + leeway)
   for skipped in reverse 0..ahead.size {
     rest: List<Press> = ahead[skipped..]
-    if is_sound(application, rest) { return rest }
+    if is_sound(application, rest, :tight) { return rest }
   }
 
-  fresh = find_plan(application, now) else try find_plan(application, now, notice: 0)
-  if is_sound(application, fresh) { fresh } else { none }
+  fresh =
+    find_plan(application, now, :tight) else try find_plan(application, now, :tight, notice: 0)
+  if is_sound(application, fresh, :tight) { fresh } else { none }
 }
 
 // The lines that are one press longer, that the ink left after it could still finish, and that no

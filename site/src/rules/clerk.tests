@@ -5,7 +5,7 @@ import ./samples { press, still_form }
 
 fn plan_for(forms: List<Form>, ink: Size) -> List<Press>? {
   var application = Application(Paperwork { forms, ink })
-  plan = try find_plan(application, 0)
+  plan = try find_plan(application, 0, :tight)
   for step in plan { expect application.stamp(step) }
   expect application.status() == :granted
   plan
@@ -45,7 +45,7 @@ test "the clerk renews a permit that can't be approved again in time" {
   var application = Application(Paperwork { forms, ink: 6 })
   expect application.stamp(press(0, 100, 300))
   expect application.stamp(Press { time: hour / 2, point: Point { x: 1100, y: 300 } })
-  for step in find_plan(application, hour / 2) else [] { expect application.stamp(step) }
+  for step in find_plan(application, hour / 2, :tight) else [] { expect application.stamp(step) }
   expect application.status() == :granted
   expect application.entries.count(entry => entry.marks[1]?.ruling == :renewed) == 1
 }

@@ -42,7 +42,7 @@ pub fn deal(recipe: Recipe, seed: Int) -> Deal? {
   }
 
   // A Deal's own claim would be met by a plan that only a machine could follow.
-  claim if result is some(found) { survives_slips(found.paperwork, [], found.plan) }
+  claim if result is some(found) { survives_slips(found.paperwork, [], found.plan, :tight) }
 
   var rng = random.new(seed)
   for _ in 0..rounds {
@@ -52,11 +52,11 @@ pub fn deal(recipe: Recipe, seed: Int) -> Deal? {
     }
 
     forms = proposals.filter_map(proposal => proposal).min_by(crowding) else continue
-    tight = Paperwork { forms, ink: recipe.meetings.size }
-    plan = clerk.find_plan(Application(tight), 0) else continue
+    scant = Paperwork { forms, ink: recipe.meetings.size }
+    plan = clerk.find_plan(Application(scant), 0, :tight) else continue
     if plan.size < recipe.meetings.size { continue }
     found = Deal.of(Paperwork { forms, ink: recipe.ink }, plan) else continue
-    if is_sound(Application(found.paperwork), found.plan) { return found }
+    if is_sound(Application(found.paperwork), found.plan, :tight) { return found }
   }
 
   none
@@ -122,7 +122,9 @@ fn propose(recipe: Recipe, edit rng: Rng) -> List<Form>? {
   }
 
   // A case's advice tells of its meetings, so none may be spoiled by a box that cancels.
-  if sheets.any((_, sheet) => presses.any(press => not is_clear(sheet, press))) { return none }
+  if sheets.any((_, sheet) => presses.any(press => not is_clear(sheet, press, :tight))) {
+    return none
+  }
 
   List.filled_by(recipe.blanks.size, index => {
     blank = recipe.blanks[index]

@@ -1,43 +1,50 @@
 // Whether a whole plan leaves room for a human hand.
 import ./application { Application, presses_of, reinking_time }
-import ./chances { is_clear, is_in_step, is_near, is_sure_hit, leeway }
+import ./chances { Room, is_clear, is_in_step, is_near, is_sure_hit, leeway }
 import ./paperwork { Paperwork }
 import ./permit { Permit, are_valid }
 import ./regulations { are_allowed, ends_in_grant, is_held, wins }
 import ./sheet { Press }
 
-// The plan can be begun after the `past` presses, and it wins with any mix of slips, provided that
-// its first press finds the stamp inked. A lucky slip may win before the plan's last press.
-pub spec fn survives_slips(paperwork: Paperwork, past: [Press], plan: [Press]) -> Bool {
-  follows(paperwork, past, plan, plan) and every made: List<Press> {
-    if follows(paperwork, past, made, plan) { has_win(paperwork, past + made) }
+// The plan can be begun after the `past` presses, and it wins with any mix of slips that are within
+// the room, provided that its first press finds the stamp inked. A lucky slip may win before the
+// plan's last press.
+pub spec fn survives_slips(paperwork: Paperwork, past: [Press], plan: [Press], room: Room) -> Bool {
+  follows(paperwork, past, plan, plan, room) and every made: List<Press> {
+    if follows(paperwork, past, made, plan, room) { has_win(paperwork, past + made) }
   }
 }
 
-spec fn follows(paperwork: Paperwork, past: [Press], made: [Press], plan: [Press]) -> Bool {
+spec fn follows(
+  paperwork: Paperwork,
+  past: [Press],
+  made: [Press],
+  plan: [Press],
+  room: Room,
+) -> Bool {
   first = made.first() else return false
   are_allowed(paperwork, past + [first])
     and made.size == plan.size
-    and every index, press in made { is_near(press, plan[index]) }
+    and every index, press in made { is_near(press, plan[index], room) }
 }
 
 spec fn has_win(paperwork: Paperwork, presses: [Press]) -> Bool {
   any done in 0..=presses.size { wins(paperwork, presses[..done]) }
 }
 
-pub fn is_sound(application: Application, plan: [Press]) -> Bool {
+pub fn is_sound(application: Application, plan: [Press], room: Room) -> Bool {
   spec past = presses_of(application.entries)
-  claim if result { survives_slips(application.paperwork, past, plan) }
+  claim if result { survives_slips(application.paperwork, past, plan, room) }
 
   first = plan.first() else return false
   has_ink = application.can_press(first.time) and plan.size <= application.ink_left()
-  if not (has_ink and is_unhurried(plan) and gains_goal(application, plan)) { return false }
+  if not (has_ink and is_unhurried(plan) and gains_goal(application, plan, room)) { return false }
   prove every made: List<Press> {
-    if follows(application.paperwork, past, made, plan) {
+    if follows(application.paperwork, past, made, plan, room) {
       has_win(application.paperwork, past + made)
     }
   } by {
-    if follows(application.paperwork, past, made, plan) {
+    if follows(application.paperwork, past, made, plan, room) {
       stays_open(application.paperwork, past + made)
     }
   }
@@ -53,11 +60,11 @@ fn is_unhurried(plan: [Press]) -> Bool {
 }
 
 // Plays the plan as the unluckiest hand would.
-fn gains_goal(application: Application, plan: [Press]) -> Bool {
+fn gains_goal(application: Application, plan: [Press], room: Room) -> Bool {
   require plan.size > 0
   spec past = presses_of(application.entries)
   claim every made: List<Press> {
-    if result and made.size == plan.size and is_on_course(past, made, plan) {
+    if result and made.size == plan.size and is_on_course(past, made, plan, room) {
       holds_goal(application.paperwork, past + made)
     }
   }
@@ -66,19 +73,19 @@ fn gains_goal(application: Application, plan: [Press]) -> Bool {
   var permits = application.permits
   for done, press in plan {
     invariant every made: List<Press> {
-      if made.size == done and is_on_course(past, made, plan) {
+      if made.size == done and is_on_course(past, made, plan, room) {
         are_held(paperwork, past + made, permits)
       }
     }
 
-    after = sure_permits(application, permits, press) else return false
+    after = sure_permits(application, permits, press, room) else return false
     prove every made: List<Press> {
-      if made.size == done + 1 and is_on_course(past, made, plan) {
+      if made.size == done + 1 and is_on_course(past, made, plan, room) {
         are_held(paperwork, past + made, after)
       }
     } by {
-      if made.size == done + 1 and is_on_course(past, made, plan) {
-        prove is_on_course(past, made[..done], plan)
+      if made.size == done + 1 and is_on_course(past, made, plan, room) {
+        prove is_on_course(past, made[..done], plan, room)
       }
     }
 
@@ -91,14 +98,19 @@ fn gains_goal(application: Application, plan: [Press]) -> Bool {
 // The permits that a later press is sure to leave, or none if it might hit a box that cancels. It
 // might be late for the permits that it needs and early for those that it gives, so this assumes
 // both.
-fn sure_permits(application: Application, before: [Permit], press: Press) -> List<Permit>? {
+fn sure_permits(
+  application: Application,
+  before: [Permit],
+  press: Press,
+  room: Room,
+) -> List<Permit>? {
   require before.size == application.permits.size
   spec past = presses_of(application.entries)
   claim if result is some(after) { after.size == before.size }
   claim every made: List<Press> {
     if result is some(after)
         and made.last() is some(last)
-        and is_near(last, press)
+        and is_near(last, press, room)
         and are_spaced(past + made)
         and are_held(application.paperwork, past + made[..made.size - 1], before) {
       are_held(application.paperwork, past + made, after)
@@ -112,14 +124,15 @@ fn sure_permits(application: Application, before: [Permit], press: Press) -> Lis
 
   paperwork = application.paperwork
   is_safe = paperwork.forms.all(
-    form => is_in_step(form.sheet.track, press.time) and is_clear(form.sheet, press)
+    form => is_in_step(form.sheet.track, press.time) and is_clear(form.sheet, press, room)
   )
   if not is_safe { return none }
   (early, late) = (press.time - leeway, press.time + leeway)
   List.filled_by(before.size, index => {
     form = paperwork.forms[index]
-    is_approved = is_sure_hit(form.sheet, :approve, press) and are_valid(form.needs, before, late)
-    is_renewed = is_sure_hit(form.sheet, :renew, press) and before[index].is_valid(late)
+    is_approved =
+      is_sure_hit(form.sheet, :approve, press, room) and are_valid(form.needs, before, late)
+    is_renewed = is_sure_hit(form.sheet, :renew, press, room) and before[index].is_valid(late)
     if is_approved or is_renewed { Permit.issued(early + form.lifetime) } else { before[index] }
   })
 }
@@ -136,12 +149,12 @@ spec fn are_held(paperwork: Paperwork, presses: [Press], permits: [Permit]) -> B
 }
 
 // The presses that were made are the plan's first few, give or take some slips.
-spec fn is_on_course(past: [Press], made: [Press], plan: [Press]) -> Bool {
+spec fn is_on_course(past: [Press], made: [Press], plan: [Press], room: Room) -> Bool {
   opaque
 
   made.size <= plan.size
     and are_spaced(past + made)
-    and every index, press in made { is_near(press, plan[index]) }
+    and every index, press in made { is_near(press, plan[index], room) }
 }
 
 spec fn holds_goal(paperwork: Paperwork, presses: [Press]) -> Bool {

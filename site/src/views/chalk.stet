@@ -1,5 +1,5 @@
 import ../game
-import ../rules/chances { leeway, wobble }
+import ../rules/chances { Room, leeway }
 import ../rules/office_time { hour }
 import ../rules/sheet { Press, stamp_radius }
 
@@ -16,7 +16,7 @@ pub view ChalkRing(press: Press) {
         <circle class="closing" r={stamp_radius + 14 + min(@wait, 3 * hour) * 70 / hour}/>
       </g>
     }
-    <circle class="spot" r={wobble}/>
+    <circle class="spot" r={Room.tight.units}/>
     <text y={-stamp_radius - 38}>
       if @is_due { "now" } else { "{@wait.ceil_div(hour)}" }
     </text>
