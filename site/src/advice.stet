@@ -1,21 +1,21 @@
 // The clerk's advice, which follows the game once it has been asked for.
 import ./game
 import ./rules/chances { leeway }
-import ./rules/clerk
-import ./rules/sheet { Press }
+import ./rules/clerk { Advice }
 
-var plan: List<Press> = []
+var latest: Advice? = none
 
 pub live is_wanted = game.attempt.was_advised and game.application.status() == :open
-pub live next_press = if @is_wanted { @plan.first() } else { none }
+pub live on_show = if @is_wanted { @latest } else { none }
+pub live next_press = @on_show?.presses.first()
 
 task keep_advising {
   run while @is_wanted
 
-  @plan = []
+  @latest = none
   loop {
     presses = game.application.entries.size
-    @plan = clerk.advise(game.application, game.now, @plan) else []
+    @latest = clerk.advise(game.application, game.now, @latest)
     while game.application.entries.size == presses and not is_missed() {
       _ = await Window.next_frame()
     }
@@ -23,5 +23,5 @@ task keep_advising {
 }
 
 fn is_missed() -> Bool {
-  @plan.first() is some(press) and game.now > press.time + leeway
+  @next_press is some(press) and game.now > press.time + leeway
 }

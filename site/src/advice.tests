@@ -1,5 +1,5 @@
 import test_tabs { BrowserTab, becomes_true, css, wait }
-import ./playing { first_deal, follow_plan, offset, open_office, stamp_at }
+import ./playing { first_deal, follow_plan, number, offset, open_office, stamp_at }
 
 with test_tabs
 
@@ -94,7 +94,9 @@ test "the ring doesn't say \"now\" while the stamp is still re-inking" {
   set_time_limit(120s)
   tab = open_office("/")
   tab.press("h")
-  wait(950ms)
+
+  // The clerk's first press is at 3.75 seconds, and the stamp takes half a second to re-ink.
+  wait(3200ms)
   tab.press("space")
   obey(tab)
   expect tab.texts(css(".remark")) == ["Approved A."]
@@ -133,4 +135,42 @@ test "the whole of the clerk's target is good, out to each of its edges" {
 
   wait(2s)
   expect tab.texts(css(".file h2")) == ["Granted"]
+}
+
+fn spot_radius(tab: BrowserTab) -> Int { number(tab, ".chalk .spot", "r") }
+
+// Presses off the spot's center both across and down, toward each corner in turn, and on the first
+// and the last frame of "now" by turns. At the fast pace and ten frames a second, that's the
+// whole quarter of an office hour early or late.
+fn follow_unsteadily(tab: BrowserTab, presses: Int, radius: Int) {
+  for done in 0..presses {
+    expect becomes_true(15s, () => tab.texts(css(".chalk text")) == ["now"])
+    if done % 2 == 1 { wait(200ms) }
+    expect tab.texts(css(".chalk text")) == ["now"] and spot_radius(tab) == radius
+    (x, y) = offset(tab, ".chalk")
+    (across, down) = [(1, 1), (-1, 1), (-1, -1), (1, -1)][done % 4]
+    stamp_at(tab, (x + across * radius, y + down * radius))
+  }
+}
+
+test "every spot is as large as its room, and pressing that far off, early or late, earns two seals" {
+  set_time_limit(240s)
+  (address, presses, radius) = each(
+    ("/?case=1", 3, 30),
+    ("/?case=2", 3, 30),
+    ("/?case=3", 4, 30),
+    ("/?case=4", 5, 30),
+    ("/?case=5", 4, 30),
+    ("/?case=6", 4, 30),
+    ("/?case=6&desk=2", 4, 30),
+    ("/?case=6&desk=799", 4, 12),
+  )
+
+  tab = open_office(address)
+  tab.set_frame_rate(10)
+  tab.press("3")
+  tab.press("h")
+  follow_unsteadily(tab, presses, radius)
+  wait(2s)
+  expect tab.texts(css(".file h2")) == ["Granted"] and tab.count(css(".seals .earned")) == 2
 }

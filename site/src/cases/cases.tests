@@ -1,15 +1,14 @@
 import random { Rng }
 import ../rules/application { Application, reinking_time }
-import ../rules/chances { chances, leeway }
-import ../rules/clerk
+import ../rules/attempt { Attempt }
+import ../rules/chances { Room, chances, leeway }
+import ../rules/clerk { Advice }
 import ../rules/deal { Deal, works }
 import ../rules/dealer
 import ../rules/geometry { Point }
 import ../rules/office_time { cycle, hour, minute }
 import ../rules/outlook { fewest_presses }
 import ../rules/sheet { Press, desk }
-
-const wobble = 12
 
 fn deal_of(case: Case, seed: Int) -> Deal { dealer.deal(case.recipe(), seed) else panic("no deal") }
 
@@ -22,7 +21,7 @@ test "every case is dealt at its par, and no sheet ever leaves the desk" {
   }
 }
 
-fn unsteady(press: Press, edit rng: Rng) -> Press {
+fn unsteady(press: Press, wobble: Int, edit rng: Rng) -> Press {
   slip = Point { x: rng.between(-1, 1) * wobble, y: rng.between(-1, 1) * wobble }
   Press { time: press.time + rng.between(-2, 2) * leeway / 2, point: press.point.plus(slip) }
 }
@@ -31,12 +30,13 @@ test "a plan still works for a hand that's a little early, late or wide at every
   deal = deal_of(cases[each(0..cases.size)], each(8..12))
   var rng = random.new(1)
   for _ in 0..50 {
-    expect works(deal.paperwork, deal.plan.map(press => unsteady(press, edit rng)))
+    expect works(deal.paperwork, deal.plan.map(press => unsteady(press, 12, edit rng)))
   }
 }
 
 test "advice still suits an unsteady hand after the player has jumped ahead of it" {
   case = cases[each(0..cases.size)]
+  room = each(Room.ample, :tight)
   deal = deal_of(case, case.first_seed)
   var rng = random.new(1), obedient = Application(deal.paperwork)
   for done, press in deal.plan[..deal.plan.size - 1] {
@@ -44,10 +44,10 @@ test "advice still suits an unsteady hand after the player has jumped ahead of i
       now = press.time - minutes_early * minute
       var hasty = copy obedient
       expect hasty.stamp(Press { ..press, time: now })
-      advice = clerk.advise(hasty, now, deal.plan[done..]) else continue
+      advice = clerk.advise(hasty, now, Advice { presses: deal.plan[done..], room }) else continue
       for _ in 0..20 {
         var application = copy hasty
-        for step in advice.map(it => unsteady(it, edit rng)) {
+        for step in advice.presses.map(it => unsteady(it, advice.room.units, edit rng)) {
           expect application.stamp(Press { ..step, time: max(step.time, now + reinking_time) })
         }
 
@@ -94,8 +94,11 @@ test "advice doesn't lean on a box that only arrives after the ring has begun to
     advice.push(Press { time, point: Point { x, y } })
   }
 
+  shown = Advice { presses: advice, room: :tight }
+  fresh = clerk.advise(application, 42480, shown) else panic("no advice")
+  wobble = fresh.room.units
   slip = Point { x: each(-wobble, 0, wobble), y: each(-wobble, 0, wobble) }
-  for press in clerk.advise(application, 42480, advice) else [] {
+  for press in fresh.presses {
     expect application.stamp(Press { time: press.time - leeway, point: press.point.plus(slip) })
   }
 
@@ -108,13 +111,13 @@ test "the clerk doesn't give up a second before a press that would win" {
     expect application.stamp(Press { time, point: Point { x, y } })
   }
 
-  expect clerk.advise(application, 55800 - hour, [])?.size == 3
+  expect clerk.advise(application, 55800 - hour, none)?.presses.size == 3
 }
 
 test "the clerk doesn't give up on a way that begins with an unpromising press" {
   var application = Application(deal_of(cases[1], 7).paperwork)
   expect application.stamp(Press { time: 19200, point: Point { x: 1670, y: 1004 } })
-  expect clerk.advise(application, 25260, [])?.size == 3
+  expect clerk.advise(application, 25260, none)?.presses.size == 3
 }
 
 test "a way that the clerk sees at one time, it sees at any time up to that way's first press" {
@@ -127,8 +130,8 @@ test "a way that the clerk sees at one time, it sees at any time up to that way'
   expect application.stamp(Press { time: now, point: first_box.center() })
   while application.status() == :open {
     times = List.filled_by(12, hours => now + hours * hour)
-    answers = times.map(time => clerk.advise(application, time, []))
-    ways = answers.filter_map(it => it)
+    answers = times.map(time => clerk.advise(application, time, none))
+    ways = answers.filter_map(it => it?.presses)
     for way in ways {
       for index, time in times {
         if time <= way[0].time { expect answers[index] is not none }
@@ -136,8 +139,69 @@ test "a way that the clerk sees at one time, it sees at any time up to that way'
     }
 
     press = (rng.choice(ways) else return)[0]
-    expect clerk.advise(application, press.time, []) is not none
+    expect clerk.advise(application, press.time, none) is not none
     expect application.stamp(press)
     now = press.time
   }
+}
+
+// Asks again after every press, as the page does, and tries every way of being 30 units off both
+// across and down, and a quarter of an hour early or late.
+fn follow_every_way(attempt: Attempt, now: Int, earlier: Advice?, presses_left: Int) {
+  advice = clerk.advise(attempt.application, now, earlier) else panic("the clerk gave up")
+  expect advice.room.units == 30 and advice.presses.size == presses_left
+  meant = advice.presses[0]
+  if earlier is some(shown) { expect meant == shown.presses[1] }
+  for minutes in [-15, 15] {
+    for (x, y) in [(-30, -30), (-30, 30), (30, -30), (30, 30)] {
+      made = Press { time: meant.time + minutes * minute, point: meant.point.plus(Point { x, y }) }
+      var after = copy attempt
+      expect after.stamp(made)
+      if presses_left == 1 {
+        expect after.seals() == 2
+      } else {
+        follow_every_way(after, made.time, advice, presses_left - 1)
+      }
+    }
+  }
+}
+
+test "the first desks, and case 6, desk 2, are won with any mix of slips of 30 units" {
+  set_time_limit(120s)
+  (case, desk_number, presses) =
+    each((1, 10, 3), (2, 7, 3), (3, 8, 4), (4, 7, 5), (5, 6, 4), (6, 8, 4), (6, 2, 4))
+  var attempt = Attempt(deal_of(cases[case - 1], desk_number))
+  attempt.take_advice()
+  follow_every_way(attempt, 0, none, presses)
+}
+
+// The way that the clerk would see if it cared nothing for ample room.
+fn tight_way(application: Application, now: Int) -> List<Press>? {
+  clerk.find_plan(application, now, :tight)
+    else try clerk.find_plan(application, now, :tight, notice: 0)
+}
+
+test "partway through an attempt, room costs no press and no way, and the spot holds" (seed: u16) {
+  set_time_limit(120s)
+  var rng = random.new(seed)
+  deal = deal_of(cases[rng.below(cases.size)], seed)
+  var application = Application(deal.paperwork), now = 0
+  for press in deal.plan[..rng.below(deal.plan.size)] {
+    expect application.stamp(press)
+    now = press.time
+  }
+
+  now += rng.below(6 * hour)
+  tight = tight_way(application, now) else return
+  advice = clerk.advise(application, now, none) else panic("the clerk gave up")
+  expect advice.presses.size <= tight.size
+  if advice.room == :tight { expect advice.presses == tight }
+  for press in advice.presses {
+    made = unsteady(press, advice.room.units, edit rng)
+    if application.status() == :granted { break }
+    inked_at = (application.entries.last()?.press.time else 0) + reinking_time
+    expect application.stamp(Press { ..made, time: max(made.time, inked_at) })
+  }
+
+  expect application.status() == :granted
 }

@@ -11,16 +11,20 @@ import ./slips { is_sound, survives_slips }
 // The time that a person is given to move the stamp from one press to the next.
 pub const reaching_time = 90 * minute
 
+// The presses that the clerk advises, and the room that it has checked at every one of them.
+pub data Advice { presses: List<Press>, room: Room }
+
 // Some presses, the time of the last, and the permits that they're sure to leave.
 data Line { presses: List<Press>, time: Int, permits: List<Permit> }
 
-// Presses that finish the application with the ink that it has left. The first comes at least
-// `notice` after `now`.
+// The fewest presses that finish the application with this much room, and with the ink that it has
+// left. The first comes at least `notice` after `now`.
 pub fn find_plan(
   application: Application,
   now: Int,
   room: Room,
   notice: Int = reaching_time,
+  most_presses: Int = Int.max_value(),
 ) -> List<Press>? {
   var earliest = now + notice
   if application.entries.last() is some(last) {
@@ -32,7 +36,7 @@ pub fn find_plan(
   start = Line { presses: [], time: earliest - reaching_time, permits: application.permits }
 
   // Each length has a search of its own, since ink to spare would keep far more lines alive.
-  for length in 1..=application.ink_left() {
+  for length in 1..=min(most_presses, application.ink_left()) {
     var lines: List<Line> = [start]
     for ink_after in reverse 0..length { lines = extend(forms, lines, options, ink_after) }
     if lines.min_by(line => line.time) is some(line) { return line.presses }
@@ -41,22 +45,56 @@ pub fn find_plan(
   none
 }
 
-// What to advise now. An earlier plan is kept for as long as the rest of it works, so that the
-// ring stays put. A new one gives the player time to reach it, unless only haste can win.
-pub fn advise(application: Application, now: Int, earlier: [Press]) -> List<Press>? {
+// A plan that has ample room at every press, if the clerk can find one that's no longer than
+// `tight`.
+pub fn roomier_plan(
+  application: Application,
+  now: Int,
+  tight: [Press],
+  notice: Int = reaching_time,
+) -> List<Press>? {
   claim if result is some(plan) {
-    survives_slips(application.paperwork, presses_of(application.entries), plan, :tight)
+    plan.size <= tight.size
+      and survives_slips(application.paperwork, presses_of(application.entries), plan, :ample)
   }
 
-  ahead = earlier.filter(press => now <= press.time + leeway)
-  for skipped in reverse 0..ahead.size {
-    rest: List<Press> = ahead[skipped..]
-    if is_sound(application, rest, :tight) { return rest }
+  plan = try find_plan(application, now, :ample, notice: notice, most_presses: tight.size)
+  if is_sound(application, plan, :ample) { plan } else { none }
+}
+
+// What to advise now. Earlier advice is kept for as long as the rest of it works, if need be with
+// less room, so that the ring stays put. New advice gives the player time to reach it, unless only
+// haste can win.
+pub fn advise(application: Application, now: Int, earlier: Advice?) -> Advice? {
+  claim if result is some(advice) {
+    survives_slips(
+      application.paperwork,
+      presses_of(application.entries),
+      advice.presses,
+      advice.room,
+    )
   }
 
-  fresh =
-    find_plan(application, now, :tight) else try find_plan(application, now, :tight, notice: 0)
-  if is_sound(application, fresh, :tight) { fresh } else { none }
+  if earlier is some(shown) {
+    ahead = shown.presses.filter(press => now <= press.time + leeway)
+    for skipped in reverse 0..ahead.size {
+      rest: List<Press> = ahead[skipped..]
+      for room in [shown.room, Room.tight] {
+        if is_sound(application, rest, room) { return Advice { presses: rest, room } }
+      }
+    }
+  }
+
+  for notice in [reaching_time, 0] {
+    tight = find_plan(application, now, :tight, notice: notice) else continue
+    if roomier_plan(application, now, tight, notice: notice) is some(presses) {
+      return Advice { presses, room: :ample }
+    }
+
+    if is_sound(application, tight, :tight) { return Advice { presses: tight, room: :tight } }
+  }
+
+  none
 }
 
 // The lines that are one press longer, that the ink left after it could still finish, and that no

@@ -5,7 +5,7 @@ import ../rules/sheet { Press, stamp_radius }
 
 // Where the clerk would press. The spot is as much as it has checked, and the ring only helps to
 // find it. An outer ring closes on that over the last three hours.
-pub view ChalkRing(press: Press) {
+pub view ChalkRing(press: Press, room: Room) {
   live wait = max(press.time - game.now, 0)
   live is_due = @wait <= leeway and game.application.can_press(game.now)
 
@@ -16,7 +16,7 @@ pub view ChalkRing(press: Press) {
         <circle class="closing" r={stamp_radius + 14 + min(@wait, 3 * hour) * 70 / hour}/>
       </g>
     }
-    <circle class="spot" r={Room.tight.units}/>
+    <circle class="spot" r={room.units}/>
     <text y={-stamp_radius - 38}>
       if @is_due { "now" } else { "{@wait.ceil_div(hour)}" }
     </text>
