@@ -1,5 +1,8 @@
 import test_tabs { BrowserTab, becomes_true, css, wait }
-import ./playing { first_deal, follow_plan, number, offset, open_office, stamp_at }
+import ./playing { first_deal, follow_plan, impressions, number, offset, open_office, stamp_at }
+import ./rules/application { Application }
+import ./rules/geometry { Point }
+import ./rules/slips { is_sound }
 
 with test_tabs
 
@@ -173,4 +176,35 @@ test "every spot is as large as its room, and pressing that far off, early or la
   follow_unsteadily(tab, presses, radius)
   wait(2s)
   expect tab.texts(css(".file h2")) == ["Granted"] and tab.count(css(".seals .earned")) == 2
+}
+
+test "on its own turn the clerk has 30 units of room at every press" {
+  set_time_limit(120s)
+  tab = open_office("/?case=6")
+  tab.set_frame_rate(10)
+  tab.press("3")
+  tab.click("Watch the clerk")
+  expect becomes_true(30s, () => tab.count(css(".permits li.valid:last-child")) == 1)
+  expect tab.count(css(".drops .spent")) == 4
+  deal = first_deal(5)
+  expect is_sound(Application(deal.paperwork), deal.plan, :ample)
+
+  // The marks on show are the ones that this plan makes.
+  for form, marks in impressions(tab) {
+    for (serial, (x, y)) in marks {
+      press = deal.plan[(serial.to_int() else panic("no serial")) - 1]
+      expect deal.paperwork.forms[form].sheet.mark(press) == Point { x, y }
+    }
+  }
+}
+
+test "a player who has watched the clerk can still earn three seals" {
+  set_time_limit(120s)
+  tab = open_office("/")
+  tab.set_frame_rate(10)
+  tab.click("Watch the clerk")
+  expect becomes_true(30s, () => tab.count(css(".notice")) == 0)
+  follow_plan(tab, first_deal(0))
+  wait(2s)
+  expect tab.texts(css(".file h2")) == ["Granted"] and tab.count(css(".seals .earned")) == 3
 }

@@ -9,6 +9,7 @@ import ../rules/geometry { Point }
 import ../rules/office_time { cycle, hour, minute }
 import ../rules/outlook { fewest_presses }
 import ../rules/sheet { Press, desk }
+import ../rules/slips { is_sound }
 
 fn deal_of(case: Case, seed: Int) -> Deal { dealer.deal(case.recipe(), seed) else panic("no deal") }
 
@@ -27,11 +28,19 @@ fn unsteady(press: Press, wobble: Int, edit rng: Rng) -> Press {
 }
 
 test "a plan still works for a hand that's a little early, late or wide at every press" {
-  deal = deal_of(cases[each(0..cases.size)], each(8..12))
+  deal = deal_of(cases[each(0..cases.size)], each(6..12))
+  wobble = each(12, 30)
   var rng = random.new(1)
   for _ in 0..50 {
-    expect works(deal.paperwork, deal.plan.map(press => unsteady(press, 12, edit rng)))
+    expect works(deal.paperwork, deal.plan.map(press => unsteady(press, wobble, edit rng)))
   }
+}
+
+test "a desk that's too tight for 30 units of room is still dealt, with a plan that has 12" {
+  deal = deal_of(cases[5], 799)
+  application = Application(deal.paperwork)
+  expect deal.plan.size == 4 and is_sound(application, deal.plan, :tight)
+  expect clerk.roomier_plan(application, 0, deal.plan) is none
 }
 
 test "advice still suits an unsteady hand after the player has jumped ahead of it" {

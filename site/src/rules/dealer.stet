@@ -2,7 +2,7 @@
 // dealt if the clerk, who isn't told of the meetings, can find a way through it.
 import random { Rng }
 import ./application { Application }
-import ./chances { Target, is_clear, leeway, turns_on_the_quarter }
+import ./chances { Room, Target, is_clear, leeway, turns_on_the_quarter }
 import ./clerk
 import ./deal { Deal }
 import ./geometry { Point }
@@ -42,7 +42,9 @@ pub fn deal(recipe: Recipe, seed: Int) -> Deal? {
   }
 
   // A Deal's own claim would be met by a plan that only a machine could follow.
-  claim if result is some(found) { survives_slips(found.paperwork, [], found.plan, :tight) }
+  claim if result is some(found) {
+    any room: Room { survives_slips(found.paperwork, [], found.plan, room) }
+  }
 
   var rng = random.new(seed)
   for _ in 0..rounds {
@@ -56,10 +58,21 @@ pub fn deal(recipe: Recipe, seed: Int) -> Deal? {
     plan = clerk.find_plan(Application(scant), 0, :tight) else continue
     if plan.size < recipe.meetings.size { continue }
     found = Deal.of(Paperwork { forms, ink: recipe.ink }, plan) else continue
-    if is_sound(Application(found.paperwork), found.plan, :tight) { return found }
+    if is_sound(Application(found.paperwork), found.plan, :tight) { return with_more_room(found) }
   }
 
   none
+}
+
+// Tight room alone decides which desk is dealt and how many presses it takes, since an address has
+// to go on naming the same one. Only then does the clerk look for a roomier way through it.
+fn with_more_room(found: Deal) -> Deal {
+  claim result.paperwork == found.paperwork and result.plan.size == found.plan.size
+  claim result == found or survives_slips(result.paperwork, [], result.plan, :ample)
+
+  plan = clerk.roomier_plan(Application(found.paperwork), 0, found.plan) else return found
+  if plan.size < found.plan.size { return found }
+  Deal.of(found.paperwork, plan) else found
 }
 
 // The forms have the very prerequisites and lifetimes that the page prints on them.

@@ -37,7 +37,9 @@ pub view Desk() {
       <Blotter/>
       <Sheets/>
       <ShowThrough/>
-      if advice.on_show is some(shown) and advice.next_press is some(press) { <ChalkRing press={press} room={shown.room}/> }
+      if advice.on_show is some(shown) and advice.next_press is some(press) {
+        <ChalkRing press={press} room={shown.room}/>
+      }
       <Stamp/>
       if game.application.entries.last() is some(entry) {
         <Callout entry={entry} key={entry.press.time}/>
