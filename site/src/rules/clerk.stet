@@ -26,6 +26,8 @@ pub fn find_plan(
   notice: Int = reaching_time,
   most_presses: Int = Int.max_value(),
 ) -> List<Press>? {
+  claim if result is some(plan) { plan.size <= most_presses }
+
   var earliest = now + notice
   if application.entries.last() is some(last) {
     earliest = max(earliest, last.press.time + reinking_time)
@@ -38,7 +40,12 @@ pub fn find_plan(
   // Each length has a search of its own, since ink to spare would keep far more lines alive.
   for length in 1..=min(most_presses, application.ink_left()) {
     var lines: List<Line> = [start]
-    for ink_after in reverse 0..length { lines = extend(forms, lines, options, ink_after) }
+    for done in 0..length {
+      invariant every line in lines { line.presses.size == done }
+
+      lines = extend(forms, lines, options, length - done - 1)
+    }
+
     if lines.min_by(line => line.time) is some(line) { return line.presses }
   }
 
@@ -100,10 +107,16 @@ pub fn advise(application: Application, now: Int, earlier: Advice?) -> Advice? {
 // The lines that are one press longer, that the ink left after it could still finish, and that no
 // other is as good as.
 fn extend(forms: [Form], lines: [Line], options: [Chance], ink_after: Int) -> List<Line> {
+  claim are_one_longer(result, lines)
+
   // Lines can be compared only if they end with the sheets in the same places.
   var by_clock = Map<Int, List<Line>>()
   for line in lines {
+    invariant every _, kept in by_clock { are_one_longer(kept, lines) }
+
     for chance in options {
+      invariant every _, kept in by_clock { are_one_longer(kept, lines) }
+
       next = follow(forms, line, chance) else continue
       if fewest_presses(forms, next.permits, next.time) > ink_after { continue }
       edit rivals = by_clock.get_or_insert(chance.time, [])
@@ -114,6 +127,12 @@ fn extend(forms: [Form], lines: [Line], options: [Chance], ink_after: Int) -> Li
   }
 
   by_clock.values().flat_map(it => it)
+}
+
+spec fn are_one_longer(longer: [Line], lines: [Line]) -> Bool {
+  every next in longer {
+    any line in lines { next.presses.size == line.presses.size + 1 }
+  }
 }
 
 fn Line.is_as_good_as(self, other: Line) -> Bool {
