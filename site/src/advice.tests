@@ -166,7 +166,7 @@ test "every spot is as large as its room, and pressing that far off, early or la
     ("/?case=5", 4, 30),
     ("/?case=6", 4, 30),
     ("/?case=6&desk=2", 4, 30),
-    ("/?case=6&desk=799", 4, 12),
+    ("/?case=3&desk=3056", 4, 12),
   )
 
   tab = open_office(address)

@@ -36,8 +36,15 @@ test "a plan still works for a hand that's a little early, late or wide at every
   }
 }
 
+test "the clerk finds ample room that lies only between red boxes" {
+  deal = deal_of(cases[5], each(799, 1378, 1533, 2483))
+  application = Application(deal.paperwork)
+  expect deal.plan.size == 4 and is_sound(application, deal.plan, :ample)
+  expect clerk.advise(application, 0, none) == Advice { presses: deal.plan, room: :ample }
+}
+
 test "a desk that's too tight for 30 units of room is still dealt, with a plan that has 12" {
-  deal = deal_of(cases[5], 799)
+  deal = deal_of(cases[2], 3056)
   application = Application(deal.paperwork)
   expect deal.plan.size == 4 and is_sound(application, deal.plan, :tight)
   expect clerk.roomier_plan(application, 0, deal.plan) is none

@@ -44,7 +44,7 @@ pub fn chances(paperwork: Paperwork, room: Room) -> List<Chance> {
         every chance in found { is_forgiving(paperwork, chance, room) }
       }
 
-      point = safe_point(patch.area, dangers) else continue
+      point = safe_point(patch.area, dangers, room) else continue
       prove every index in 0..paperwork.forms.size { not dangers[index].has(point) }
 
       found.push(Chance { time, point, targets: patch.targets })
@@ -151,8 +151,9 @@ fn danger_area(sheet: Sheet, time: Int, room: Room) -> Rect {
   early.joined(sheet.box_at(:cancel, time + leeway)).grown(room.units)
 }
 
-// The middle of the area if that's safe, or else a corner that is.
-fn safe_point(area: Rect, dangers: [Rect]) -> Point? {
+// The middle of the area if that's safe, or else a corner that is. For ample room, any other point
+// will do as well. Tight room can't try those, since it decides which desk an address names.
+fn safe_point(area: Rect, dangers: [Rect], room: Room) -> Point? {
   claim if result is some(point) {
     area.has(point) and every danger in dangers { not danger.has(point) }
   }
@@ -164,7 +165,28 @@ fn safe_point(area: Rect, dangers: [Rect]) -> Point? {
     Point { x: area.left, y: area.bottom },
     Point { x: area.right, y: area.bottom },
   ]
-  candidates.first_where(point => area.has(point) and not dangers.any(danger => danger.has(point)))
+  found = candidates.first_where(point => is_safe(point, area, dangers))
+  if found is none and room == :ample { point_between(area, dangers) } else { found }
+}
+
+// A safe point can be slid up and to the left until it's stopped by the area's edge or by a danger,
+// so only such places need trying.
+fn point_between(area: Rect, dangers: [Rect]) -> Point? {
+  claim if result is some(point) { is_safe(point, area, dangers) }
+
+  near = dangers.filter(danger => danger.overlap(area) is not none)
+  rows = near.map(danger => danger.bottom + 1) + [area.top]
+  for x in near.map(danger => danger.right + 1) + [area.left] {
+    for y in rows {
+      if is_safe(Point { x, y }, area, dangers) { return Point { x, y } }
+    }
+  }
+
+  none
+}
+
+fn is_safe(point: Point, area: Rect, dangers: [Rect]) -> Bool {
+  area.has(point) and not dangers.any(danger => danger.has(point))
 }
 
 spec fn hits_all(paperwork: Paperwork, targets: [Target], press: Press) -> Bool {
