@@ -115,8 +115,6 @@ fn extend(forms: [Form], lines: [Line], options: [Chance], ink_after: Int) -> Li
     invariant every _, kept in by_clock { are_one_longer(kept, lines) }
 
     for chance in options {
-      invariant every _, kept in by_clock { are_one_longer(kept, lines) }
-
       next = follow(forms, line, chance) else continue
       if fewest_presses(forms, next.permits, next.time) > ink_after { continue }
       edit rivals = by_clock.get_or_insert(chance.time, [])
