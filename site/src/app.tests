@@ -1,8 +1,8 @@
 import test_tabs { css, open_tab, wait }
 import ./cases/cases { cases }
 import ./playing {
-  box_middle, drawn_area, first_deal, number, offset, open_office, stamp_and_read_back, stamp_at,
-  stamp_box,
+  box_middle, drawn_area, first_deal, follow_plan, number, offset, open_office, stamp_and_read_back,
+  stamp_at, stamp_box,
 }
 import ./rules/layout { Field }
 import ./rules/office_time { hour }
@@ -33,6 +33,16 @@ test "approving a form lights the boxes that it unlocks" {
   stamp_box(tab, 0, "approve")
   expect tab.texts(css(".lit.useful.approve .sign")) == ["C", "B"]
   expect tab.texts(css(".lit.useful.renew .sign")) == ["A"]
+}
+
+test "after a grant, no box is lit as useful, and nor is the stamp's ring" {
+  set_time_limit(120s)
+  tab = open_office("/")
+  follow_plan(tab, first_deal(0))
+  (x, y) = box_middle(tab, 3, "renew")
+  tab.point_at(css("#surface"), F64(x), F64(y))
+  expect tab.texts(css(".remark")) == ["Approved D."]
+  expect tab.count(css(".lit.useful, .sight.good")) == 0 and tab.count(css(".lit.dangerous")) == 4
 }
 
 test "the docket counts a permit down until it expires" {

@@ -46,11 +46,15 @@ pub data Highlight { form: Size, field: Field, cue: Cue }
 
 // The boxes that matter at this time, from the bottom sheet up.
 pub fn highlights(application: Application, time: Int) -> List<Highlight> {
+  claim if application.status() == :granted {
+    every highlight in result { highlight.cue == :dangerous }
+  }
+
   (forms, permits) = (application.paperwork.forms, application.permits)
   var found = List<Highlight>()
   for form, is_wanted in reverse wanted(forms, permits, time) {
     found.push(Highlight { form, field: :cancel, cue: :dangerous })
-    if not is_wanted { continue }
+    if not is_wanted or application.status() == :granted { continue }
     field: Field = if permits[form].is_valid(time) { :renew } else { :approve }
     is_useful = counts(forms, permits, Target { form, field }, time)
     found.push(Highlight { form, field, cue: if is_useful { :useful } else { :waiting } })

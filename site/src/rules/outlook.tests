@@ -32,6 +32,13 @@ test "the highlights follow the permits, and leave out a form that has served it
   expect highlights(application, 2 * hour).count(it => it.cue == :dangerous) == 3
 }
 
+test "nothing is lit as useful after a grant, even once its permit has expired" {
+  forms = [still_form(0, 0), still_form(1000, 0, needs: [0], hours: 2)]
+  var application = Application(Paperwork { forms, ink: 9 })
+  expect application.stamp(press(0, 100, 300)) and application.stamp(press(1, 1100, 300))
+  expect cues(application, each(1, 3, 20)).is_empty()
+}
+
 test "only boxes that would both count make an overlap" {
   forms = [still_form(0, 0), still_form(100, 50), still_form(20, 20, needs: [0, 1])]
   shown = highlights(Application(Paperwork { forms, ink: 9 }), 0)

@@ -11,7 +11,12 @@ live marks = marks_of(game.application.paperwork, game.application.permits, Pres
 })
 
 live would_cancel = @marks.any(mark => mark?.ruling == :cancels)
-live would_count = @marks.count(mark => mark?.ruling is some(:approved | :renewed))
+
+live would_count = if game.application.status() == :granted {
+  0
+} else {
+  @marks.count(mark => mark?.ruling is some(:approved | :renewed))
+}
 
 pub view Stamp() {
   live presses = game.application.entries.size
