@@ -2,7 +2,7 @@ import test_tabs { css, open_tab, wait }
 import ./cases/cases { cases }
 import ./playing {
   box_middle, drawn_area, first_deal, follow_plan, number, offset, open_office, stamp_and_read_back,
-  stamp_at, stamp_box,
+  stamp_at, stamp_box, time_of_day,
 }
 import ./rules/layout { Field }
 import ./rules/office_time { hour }
@@ -29,10 +29,23 @@ test "a press marks the sheet beneath it, and the mark rides along with the shee
 
 test "approving a form lights the boxes that it unlocks" {
   tab = open_office("/")
-  expect tab.texts(css(".lit.useful .sign")) == ["A"]
+  expect tab.texts(css(".sign.useful")) == ["A"]
   stamp_box(tab, 0, "approve")
-  expect tab.texts(css(".lit.useful.approve .sign")) == ["C", "B"]
-  expect tab.texts(css(".lit.useful.renew .sign")) == ["A"]
+  expect tab.texts(css(".sign.useful.approve")) == ["C", "B"]
+  expect tab.texts(css(".sign.useful.renew")) == ["A"]
+}
+
+test "in case 6 at 3:00 pm, no letter is on another, and each is in its own box" {
+  set_time_limit(120s)
+  tab = open_office("/?case=6")
+  wait(3s)
+  expect time_of_day(tab) == "Monday 3:00 pm"
+  for form, name in ["A", "B", "C", "D", "E", "F", "G", "H"] {
+    sign = tab.bounding_box(css(".sign", text: name))
+    box = tab.bounding_box(css(".lit.form-{form}.approve rect"))
+    expect box.x <= sign.x + sign.width / 2.0 <= box.x + box.width and sign.overlaps(box)
+    expect tab.bounding_boxes(css(".sign.approve")).count(other => other.overlaps(sign)) == 1
+  }
 }
 
 test "after a grant, no box is lit as useful, and nor is the stamp's ring" {

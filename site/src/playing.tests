@@ -104,3 +104,5 @@ pub fn drawn_area(tab: BrowserTab, group: Str, shape: Str) -> Rect {
     number(tab, selector, "height"),
   )
 }
+
+pub fn time_of_day(tab: BrowserTab) -> Text { tab.texts(css(".time-of-day")).join("") }

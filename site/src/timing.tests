@@ -2,6 +2,7 @@
 import test_tabs { BrowserTab, css, wait }
 import ./playing {
   box_middle, desk, impressions, offset, open_office, stamp_and_read_back, stamp_at, stamp_box,
+  time_of_day,
 }
 
 with test_tabs
@@ -105,4 +106,13 @@ test "however long a tab was hidden, the desk moves on by only a tenth of a seco
   wait(30s)
   hidden.show()
   expect corners(hidden) == expected
+}
+
+test "the day and time are printed beside the clock" {
+  tab = open_office("/")
+  tab.set_frame_rate(10)
+  tab.press("3")
+  expect time_of_day(tab) == "Monday 12:00 pm"
+  wait(5s)
+  expect time_of_day(tab) == "Tuesday 12:30 am"
 }

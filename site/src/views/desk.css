@@ -51,16 +51,18 @@
 .sheet :global(.stock) { fill-opacity: 0.93; }
 .shadow { fill: #0003; }
 
-.lit { text-anchor: middle; }
-.lit.approve { color: var(--approve); --wash: #7be3a0; }
-.lit.renew { color: var(--renew); --wash: #93c4ff; }
-.lit.cancel { color: var(--cancel); --wash: #ff9c92; }
+.lit, .letter { text-anchor: middle; }
+.approve { color: var(--approve); --wash: #7be3a0; }
+.renew { color: var(--renew); --wash: #93c4ff; }
+.cancel { color: var(--cancel); --wash: #ff9c92; }
 .lit-area { fill: var(--wash); fill-opacity: 0.66; stroke: currentColor; stroke-width: 8; }
 .lit.dangerous .lit-area { fill-opacity: 0.42; stroke-width: 4; }
 .lit.waiting .lit-area { fill-opacity: 0.12; stroke-width: 6; stroke-dasharray: 18 14; }
 .sign { font: 700 96px var(--font-sans); fill: currentColor; }
 .word { font: 700 29px var(--font-sans); fill: currentColor; }
-.lit.waiting .sign, .lit.dangerous .sign { opacity: 0.55; }
+.lit.dangerous .sign { opacity: 0.55; }
+.letter { stroke: #fffc; stroke-width: 12; stroke-linejoin: round; paint-order: stroke; }
+.letter.waiting { fill: #5c9c77; }
 .overlap { fill: #ffd21f; fill-opacity: 0.6; stroke: white; stroke-width: 7; }
 
 .callout {

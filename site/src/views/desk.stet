@@ -5,12 +5,13 @@ import ../cases/remarks
 import ../game
 import ../hand
 import ../rules/application { Entry }
-import ../rules/geometry { Rect }
+import ../rules/geometry { Point, Rect }
 import ../rules/outlook { Highlight, highlights, overlaps }
 import ../rules/sheet { Sheet, desk }
 import ../sound
 import ./chalk { ChalkRing }
 import ./paper { Area, Impression, Paper, caption }
+import ./signs { spread }
 import ./stamp { Stamp }
 
 pub view Desk() {
@@ -81,19 +82,37 @@ view Sheets() {
 }
 
 // The boxes that matter are drawn again over the whole pile, so no sheet can hide one. The red ones
-// come last, since they overrule whatever they cross.
+// come last, since they overrule whatever they cross, and the letters go over them all.
 view ShowThrough() {
   live shown = highlights(game.application, game.now)
+  live lettered = @shown.filter(highlight => highlight.cue != :dangerous)
 
-  for highlight in @shown if highlight.cue != :dangerous key highlight.form {
-    <LitBox highlight={highlight}/>
-  }
+  for highlight in @lettered key highlight.form { <LitBox highlight={highlight}/> }
   for index, area in overlaps(game.forms, @shown, game.now) key index {
     <Area class="overlap" area={area}/>
   }
   for highlight in @shown if highlight.cue == :dangerous key highlight.form {
     <LitBox highlight={highlight}/>
   }
+  <Letters highlights={@lettered}/>
+}
+
+view Letters(highlights: [Highlight]) {
+  places = spread(highlights.map(highlight => middle_of(highlight)))
+
+  for index, highlight in highlights key highlight.form {
+    <text
+      class="sign letter {highlight.field.name} {highlight.cue.name}"
+      x={places[index].x}
+      y={places[index].y + 14}
+    >
+      {letter(highlight.form)}
+    </text>
+  }
+}
+
+fn middle_of(highlight: Highlight) -> Point {
+  game.forms[highlight.form].sheet.box_at(highlight.field, game.now).center()
 }
 
 view LitBox(highlight: Highlight) {
@@ -105,9 +124,9 @@ view LitBox(highlight: Highlight) {
     class="lit form-{highlight.form} {highlight.field.name} {highlight.cue.name}"
   >
     <Area class="lit-area" area={@area}/>
-    <text class="sign" x={@area.center().x} y={@area.center().y + 14}>
-      if highlight.field == :cancel { "✕" } else { {letter(highlight.form)} }
-    </text>
+    if highlight.field == :cancel {
+      <text class="sign" x={@area.center().x} y={@area.center().y + 14}>"✕"</text>
+    }
     if highlight.cue == :useful {
       <text class="word" x={@area.center().x} y={@area.bottom - 18}>
         {caption(highlight.field)}

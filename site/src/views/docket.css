@@ -13,6 +13,9 @@ h2 { margin: 0; font: 700 1.7rem/1.1 var(--font-heading); }
 .case-number { margin: 0; font: 700 0.8rem var(--font-typed); text-transform: uppercase; color: #6b6052; }
 .story { margin: 0; font: italic 0.97rem/1.35 var(--font-heading); }
 
+/* It's just wide enough for "Wednesday", so the time goes on a line of its own. */
+.time-of-day { flex: none; width: 9.5ch; margin: 0 8px 0 auto; font: 700 0.9rem/1.2 var(--font-typed); text-align: right; }
+
 .clock { width: 64px; flex: none; font: 700 17px var(--font-heading); text-anchor: middle; }
 .face { fill: white; stroke: #8a6a2c; stroke-width: 6; }
 .tick { stroke: var(--ink); stroke-width: 2.5; }

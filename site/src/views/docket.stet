@@ -1,6 +1,7 @@
 // The card beside the desk, with the permits, the ink and the office clock.
 import ../cases/case { letter }
 import ../cases/cases { cases }
+import ../cases/minutes { timestamp }
 import ../cases/remarks
 import ../game
 import ../rules/office_time { cycle }
@@ -13,6 +14,7 @@ pub view Docket() {
         <p class="case-number">"Case {game.case_index + 1} of {cases.size}"</p>
         <h2>{game.case.name}</h2>
       </hgroup>
+      <p class="time-of-day">{timestamp(game.now)}</p>
       <OfficeClock/>
     </header>
     <p class="story">{game.case.story}</p>
