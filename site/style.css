@@ -15,6 +15,8 @@
   --approve: #0f7a3d;
   --renew: #145fc4;
   --cancel: #c2261f;
+  --graphite: #343b46;
+  --graph-paper: #e4ebf1;
   --desk-edge: 12px;
 }
 
@@ -56,21 +58,38 @@ body { background: var(--wall); }
 
 .masthead button { color: var(--cream); background: none; }
 .masthead button:hover { background: #ffffff1f; }
+.masthead .plan-button:enabled { box-shadow: inset 0 0 0 1px #f7f0df80; }
+.masthead .plan-button[aria-pressed="true"] { background: var(--graph-paper); color: var(--graphite); }
 
 dialog { background: var(--cream); color: var(--ink); }
 dialog h2 { font: 700 1.6rem var(--font-heading); }
 
 .counter { display: grid; grid-template-columns: minmax(0, 1fr) 336px; gap: 20px; align-items: start; }
+.timeline { margin-top: 10px; }
 
 @media (max-width: 640px), (max-width: 1000px) and (orientation: portrait) {
   :root { --desk-edge: 5px; }
   .office { padding: 0 6px 24px; }
   .counter { grid-template-columns: minmax(0, 1fr); gap: 6px; }
   .masthead { height: 52px; gap: 0; padding-left: 6px; }
+  .planning #desk { max-width: calc((100dvh - 176px) * 4 / 3); }
+}
+
+/* On a phone that's held sideways, the timeline goes beside the desk. */
+@media (max-height: 540px) and (min-width: 530px) {
+  .planning .counter { grid-template: "desk timeline" auto "desk docket" 1fr / minmax(0, 1fr) 336px; row-gap: 8px; }
+  .planning .workspace { display: contents; }
+  .planning #desk { grid-area: desk; width: 100%; max-width: calc((100dvh - 68px) * 4 / 3); }
+  .planning .timeline { grid-area: timeline; margin: 0; }
+  .planning .docket { grid-area: docket; }
+
+  @media (max-width: 740px) {
+    .planning .counter { grid-template: "desk timeline" "docket docket" / minmax(0, 1fr) 252px; column-gap: 8px; }
+  }
 }
 
 @media (max-width: 640px) {
-  .masthead h1 { font-size: 1.35rem; }
+  .masthead h1 { font-size: min(1.35rem, 5.6vw); }
 
   /* The buttons keep their names for a screen reader. */
   .masthead .label { position: absolute; width: 1px; height: 1px; overflow: hidden; clip-path: inset(50%); }

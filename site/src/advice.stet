@@ -1,12 +1,13 @@
 // The clerk's advice, which follows the game once it has been asked for.
 import ./game
+import ./pencil
 import ./rules/chances { leeway }
 import ./rules/clerk { Advice }
 
 var latest: Advice? = none
 
 pub live is_wanted = game.attempt.was_advised and game.application.status() == :open
-pub live on_show = if @is_wanted { @latest } else { none }
+pub live on_show = if @is_wanted and not pencil.is_planning { @latest } else { none }
 pub live next_press = @on_show?.presses.first()
 
 task keep_advising {
@@ -23,5 +24,5 @@ task keep_advising {
 }
 
 fn is_missed() -> Bool {
-  @next_press is some(press) and game.now > press.time + leeway
+  @latest?.presses.first() is some(press) and game.now > press.time + leeway
 }

@@ -3,6 +3,7 @@ import site
 import ./game
 import ./hand
 import ./keyboard
+import ./pencil
 import ./progress
 import ./rules/attempt { Attempt }
 import ./sound
@@ -12,6 +13,7 @@ import ./views/docket { Docket }
 import ./views/file { CaseFile }
 import ./views/guidance { Guidance }
 import ./views/remark { Remark }
+import ./views/timeline { Timeline }
 
 const config = site.Config { base: "./" }
 
@@ -30,12 +32,21 @@ claim before progress.record(case_index, _) { case_index == game.case_index }
 view Page() {
   <div
     class="office light"
+    class.planning={pencil.is_planning}
     on.keydown={keyboard.key_down(event)}
     on.keyup={hand.release_arrow(event.key)}
     on.pointerdown={hand.note_click_elsewhere(event)}
   >
     <header class="masthead">
       <h1>"In Triplicate"</h1>
+      <button
+        class="ghost plan-button"
+        aria-pressed={pencil.is_planning}
+        disabled={not pencil.can_plan}
+        on.click={pencil.toggle()}
+      >
+        <Icon name={icons.pencil}/><span class="label">"Plan in pencil"</span>
+      </button>
       <button class="ghost" on.click={game.show(:cabinet)}>
         <Icon name={icons.archive}/><span class="label">"Cases"</span>
       </button>
@@ -55,7 +66,10 @@ view Page() {
       <main><CaseFile/></main>
     } else {
       <main class="counter">
-        <div class="workspace"><Desk/><Remark/></div>
+        <div class="workspace">
+          <Desk/>
+          if pencil.moment is some(moment) { <Timeline moment={moment}/> } else { <Remark/> }
+        </div>
         <Docket/>
       </main>
     }

@@ -1,6 +1,7 @@
 // The case on the desk, and the office clock that moves its sheets.
 import router
 import ./cases/cases { cases }
+import ./pencil
 import ./progress
 import ./rules/attempt { Attempt }
 import ./rules/dealer
@@ -77,6 +78,7 @@ pub fn demonstrate() {
 }
 
 fn begin(take fresh: Attempt) {
+  pencil.leave()
   @attempt = fresh
   @now = 0
   @is_reading_file = false
@@ -87,12 +89,16 @@ fn begin(take fresh: Attempt) {
 }
 
 pub fn take_advice() {
+  pencil.leave()
   if @application.status() == :open and not @is_demonstrating { @attempt.take_advice() }
 }
 
 pub fn set_pace(wanted: Pace) { @pace = wanted }
 
+pub fn pause() { @is_paused = true }
+
 pub fn toggle_pause() {
+  if pencil.is_planning { return pencil.leave() }
   @is_paused = not @is_paused and @application.status() == :open
 }
 

@@ -1,5 +1,6 @@
 // Where the player is holding the stamp.
 import ./game
+import ./pencil
 import ./rules/geometry { Point }
 import ./rules/office_time { hour }
 import ./rules/sheet { Press, desk }
@@ -44,7 +45,11 @@ pub fn press_at(event: PointerEvent) {
   event.stop_propagation()  // So that the page doesn't take it for a click elsewhere.
   if event.button != 0 or ends_double_click(event) { return }
   follow(event)
-  game.stamp(@aim)
+  press()
+}
+
+fn press() {
+  if not pencil.is_planning { game.stamp(@aim) }
 }
 
 // The page calls this, and so does each dialog, since a click never leaves one.
@@ -61,7 +66,7 @@ fn ends_double_click(event: PointerEvent) -> Bool {
 }
 
 pub fn press_key(event: KeyEvent) {
-  if not event.repeat { game.stamp(@aim) }
+  if not event.repeat { press() }
 }
 
 pub fn hold_arrow(key: Str) { @held_arrows.add(key) }

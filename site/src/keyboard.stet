@@ -2,10 +2,14 @@
 import widgets/shortcuts { Command }
 import ./game { Pace }
 import ./hand
+import ./pencil
 
 pub type Shortcut =
   | pause
   | pace(Pace)
+  | plan
+  | step(Int)
+  | stop_planning
   | advice
   | demonstration
   | start_over
@@ -18,6 +22,10 @@ pub const commands: List<Command<Shortcut>> = [
   Command { id: :pace(:slow), label: "Slow pace", keys: "1" },
   Command { id: :pace(:normal), label: "Normal pace", keys: "2" },
   Command { id: :pace(:fast), label: "Fast pace", keys: "3" },
+  Command { id: :plan, label: "Plan in pencil", keys: "l" },
+  Command { id: :step(-1), label: "Earlier", keys: "," },
+  Command { id: :step(1), label: "Later", keys: "." },
+  Command { id: :stop_planning, label: "Stop planning", keys: "escape" },
   Command { id: :advice, label: "Ask the clerk", keys: "h" },
   Command { id: :demonstration, label: "Watch the clerk", keys: "v" },
   Command { id: :start_over, label: "Start over", keys: "r" },
@@ -36,8 +44,8 @@ pub fn key_down(event: KeyEvent) {
     event.prevent_default()
     Window.focus("desk")
     hand.hold_arrow(event.key)
-  } else if not event.repeat and @listener.press(event, commands) is some(shortcut) {
-    run(shortcut)
+  } else if @listener.press(event, commands) is some(shortcut) {
+    if not event.repeat or shortcut is :step(_) { run(shortcut) }
   }
 }
 
@@ -45,6 +53,9 @@ fn run(shortcut: Shortcut) {
   match shortcut {
     :pause => game.toggle_pause()
     :pace(pace) => game.set_pace(pace)
+    :plan => pencil.toggle()
+    :step(quarters) => pencil.step(quarters)
+    :stop_planning => pencil.leave()
     :advice => game.take_advice()
     :demonstration => game.demonstrate()
     :start_over => game.start_over()

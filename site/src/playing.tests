@@ -1,10 +1,11 @@
 // Helpers that play the page as a person would, by what it draws and not by what the rules know.
 import test_tabs { BrowserTab, css, open_tab, wait }
 import ./cases/cases { cases }
+import ./cases/minutes { timestamp }
 import ./rules/deal { Deal }
 import ./rules/dealer
 import ./rules/geometry { Rect, rect }
-import ./rules/office_time { hour }
+import ./rules/office_time { hour, minute }
 
 pub const desk = "#surface"
 
@@ -106,3 +107,11 @@ pub fn drawn_area(tab: BrowserTab, group: Str, shape: Str) -> Rect {
 }
 
 pub fn time_of_day(tab: BrowserTab) -> Text { tab.texts(css(".time-of-day")).join("") }
+
+// A time on Monday afternoon, or with 12 or more hours, on a later day.
+pub fn pm(hours: Int, minutes: Int = 0) -> Int { hours * hour + minutes * minute }
+
+pub fn go_to(tab: BrowserTab, time: Int) {
+  tab.type("Timeline", "{time / (15 * minute)}")
+  expect time_of_day(tab) == timestamp(time)
+}

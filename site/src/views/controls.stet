@@ -1,5 +1,6 @@
 import icons { Icon }
 import ../game
+import ../pencil
 
 pub view Controls() {
   <div class="controls">
@@ -11,13 +12,16 @@ pub view Controls() {
       }
     </div>
     <button class="pause" on.click={game.toggle_pause()}>
-      if game.is_paused {
+      if game.is_paused and not pencil.is_planning {
         <Icon name={icons.play}/>"Resume"
       } else {
         <Icon name={icons.pause}/>"Pause"
       }
     </button>
-    <button disabled={game.attempt.was_advised or game.is_demonstrating} on.click={ask_clerk()}>
+    <button
+      disabled={(game.attempt.was_advised and not pencil.is_planning) or game.is_demonstrating}
+      on.click={ask_clerk()}
+    >
       <Icon name={icons.concierge_bell}/>"Ask the clerk"
     </button>
     <button on.click={game.demonstrate()}><Icon name={icons.eye}/>"Watch the clerk"</button>

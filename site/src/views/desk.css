@@ -43,6 +43,19 @@
 
 .watching #surface { cursor: default; }
 
+/* A plan is drawn on squared paper. */
+.desk-frame.in-pencil { background: linear-gradient(#7d8794, #59626e); }
+
+.in-pencil #surface {
+  background:
+    linear-gradient(#3d5a8026 1px, #0000 0) 0 0 / 100% calc(100% / 18),
+    linear-gradient(90deg, #3d5a8026 1px, #0000 0) 0 0 / calc(100% / 24) 100%,
+    var(--graph-paper);
+}
+
+.in-pencil .groove { stroke: #0000001a; }
+.in-pencil .rod { stroke: #7d8794; }
+
 .groove { stroke: #0000004d; stroke-width: 26; stroke-linecap: round; }
 .rod { stroke: #b9974e; stroke-width: 7; }
 .rail circle { fill: var(--tint); stroke: #b9974e; stroke-width: 8; }

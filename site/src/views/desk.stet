@@ -4,10 +4,12 @@ import ../cases/case { letter }
 import ../cases/remarks
 import ../game
 import ../hand
+import ../pencil
 import ../rules/application { Entry }
 import ../rules/geometry { Point, Rect }
 import ../rules/outlook { Highlight, highlights, overlaps }
 import ../rules/sheet { Sheet, desk }
+import ../scene
 import ../sound
 import ./chalk { ChalkRing }
 import ./paper { Area, Impression, Paper, caption }
@@ -19,6 +21,7 @@ pub view Desk() {
     id="desk"
     class="desk-frame"
     class.watching={game.is_demonstrating}
+    class.in-pencil={pencil.is_planning}
     role="application"
     aria-label="The desk. The arrow keys move the stamp, and Space presses it."
     tabindex="0"
@@ -46,7 +49,9 @@ pub view Desk() {
         <Callout entry={entry} key={entry.press.time}/>
       }
     </svg>
-    if game.is_paused {
+    if pencil.is_planning {
+      <p class="notice">"In pencil. Nothing here is real."</p>
+    } else if game.is_paused {
       <p class="notice">"Gone to lunch. Press the desk to carry on."</p>
     } else if game.is_demonstrating {
       <p class="notice">"The clerk has the stamp. Your turn is next."</p>
@@ -84,11 +89,11 @@ view Sheets() {
 // The boxes that matter are drawn again over the whole pile, so no sheet can hide one. The red ones
 // come last, since they overrule whatever they cross, and the letters go over them all.
 view ShowThrough() {
-  live shown = highlights(game.application, game.now)
+  live shown = highlights(game.application, scene.time)
   live lettered = @shown.filter(highlight => highlight.cue != :dangerous)
 
   for highlight in @lettered key highlight.form { <LitBox highlight={highlight}/> }
-  for index, area in overlaps(game.forms, @shown, game.now) key index {
+  for index, area in overlaps(game.forms, @shown, scene.time) key index {
     <Area class="overlap" area={area}/>
   }
   for highlight in @shown if highlight.cue == :dangerous key highlight.form {
@@ -112,7 +117,7 @@ view Letters(highlights: [Highlight]) {
 }
 
 fn middle_of(highlight: Highlight) -> Point {
-  game.forms[highlight.form].sheet.box_at(highlight.field, game.now).center()
+  game.forms[highlight.form].sheet.box_at(highlight.field, scene.time).center()
 }
 
 view LitBox(highlight: Highlight) {
@@ -137,7 +142,7 @@ view LitBox(highlight: Highlight) {
 
 // Whatever is drawn in here moves with the sheet.
 view Sliding(sheet: Sheet, children: view(), ...g) {
-  live corner = sheet.track.position(game.now)
+  live corner = sheet.track.position(scene.time)
 
   <g transform="translate({@corner.x} {@corner.y})" ...>children()</g>
 }

@@ -5,6 +5,7 @@ import ../cases/minutes { timestamp }
 import ../cases/remarks
 import ../game
 import ../rules/office_time { cycle }
+import ../scene
 import ./controls { Controls }
 
 pub view Docket() {
@@ -14,7 +15,7 @@ pub view Docket() {
         <p class="case-number">"Case {game.case_index + 1} of {cases.size}"</p>
         <h2>{game.case.name}</h2>
       </hgroup>
-      <p class="time-of-day">{timestamp(game.now)}</p>
+      <p class="time-of-day">{timestamp(scene.time)}</p>
       <OfficeClock/>
     </header>
     <p class="story">{game.case.story}</p>
@@ -28,11 +29,11 @@ pub view Docket() {
 
 view PermitRow(index: Size) {
   live percent_left = match game.application.permits[index] {
-    :issued(until) => F64(max(until - game.now, 0) * 1000 / game.forms[index].lifetime) / 10.0
+    :issued(until) => F64(max(until - scene.time, 0) * 1000 / game.forms[index].lifetime) / 10.0
     else => 0.0
   }
 
-  live is_valid = game.application.permits[index].is_valid(game.now)
+  live is_valid = game.application.permits[index].is_valid(scene.time)
 
   <li
     class="tint-{index}"
@@ -42,7 +43,7 @@ view PermitRow(index: Size) {
     <span class="time-left" style.width="{@percent_left}%"></span>
     <b class="letter">{letter(index)}</b>
     <span class="title">{game.case.forms[index].title}</span>
-    <span class="standing">{remarks.standing(game.application, index, game.now)}</span>
+    <span class="standing">{remarks.standing(game.application, index, scene.time)}</span>
   </li>
 }
 
@@ -71,7 +72,7 @@ view OfficeClock() {
     <text x="32" y="6">"3"</text>
     <text y="37">"6"</text>
     <text x="-32" y="6">"9"</text>
-    <line class="hand" y1="6" y2="-30" transform="rotate({game.now % cycle * 360 / cycle})"/>
+    <line class="hand" y1="6" y2="-30" transform="rotate({scene.time % cycle * 360 / cycle})"/>
     <circle class="pin" r="4"/>
   </svg>
 }

@@ -3,10 +3,11 @@ import ../game
 import ../hand
 import ../rules/permit { marks_of }
 import ../rules/sheet { Press, stamp_radius }
+import ../scene
 
 // What a press would do at this instant.
 live marks = marks_of(game.application.paperwork, game.application.permits, Press {
-  time: game.now,
+  time: scene.time,
   point: hand.position,
 })
 
@@ -26,7 +27,7 @@ pub view Stamp() {
       class="sight"
       class.good={@would_count > 0}
       class.ruinous={@would_cancel}
-      class.dry={not game.application.can_press(game.now)}
+      class.dry={not game.application.can_press(scene.time)}
     >
       <circle class="halo" r={stamp_radius}/>
       <circle class="ring" r={stamp_radius}/>
