@@ -65,6 +65,7 @@ pub fn deal_again() { lay_desk(@case_index, Random.below(seeds)) }
 // The address names the desk, so that a reload keeps it and a friend can be sent it.
 fn lay_desk(index: Int, seed: Int) {
   @case_index = index
+  pencil.clear()
   begin(fresh_attempt(index, seed))
   router.replace("?case={index + 1}&desk={seed}")
 }

@@ -49,7 +49,7 @@ pub fn press_at(event: PointerEvent) {
 }
 
 fn press() {
-  if not pencil.is_planning { game.stamp(@aim) }
+  if pencil.is_planning { pencil.put(@aim) } else { game.stamp(@aim) }
 }
 
 // The page calls this, and so does each dialog, since a click never leaves one.

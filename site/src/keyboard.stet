@@ -9,6 +9,7 @@ pub type Shortcut =
   | pace(Pace)
   | plan
   | step(Int)
+  | rub_out
   | stop_planning
   | advice
   | demonstration
@@ -25,6 +26,7 @@ pub const commands: List<Command<Shortcut>> = [
   Command { id: :plan, label: "Plan in pencil", keys: "l" },
   Command { id: :step(-1), label: "Earlier", keys: "," },
   Command { id: :step(1), label: "Later", keys: "." },
+  Command { id: :rub_out, label: "Rub out", keys: "x" },
   Command { id: :stop_planning, label: "Stop planning", keys: "escape" },
   Command { id: :advice, label: "Ask the clerk", keys: "h" },
   Command { id: :demonstration, label: "Watch the clerk", keys: "v" },
@@ -55,6 +57,7 @@ fn run(shortcut: Shortcut) {
     :pace(pace) => game.set_pace(pace)
     :plan => pencil.toggle()
     :step(quarters) => pencil.step(quarters)
+    :rub_out => if pencil.moment is some(moment) { pencil.rub_out(moment) }
     :stop_planning => pencil.leave()
     :advice => game.take_advice()
     :demonstration => game.demonstrate()

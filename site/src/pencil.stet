@@ -1,11 +1,18 @@
 // Planning in pencil. It stops the clock, and otherwise only reads the game.
 import ./game
+import ./rules/geometry { Point }
+import ./rules/sheet { Press }
 import ./rules/sketch { Sketch, first_moment, quarter }
 
 pub var sketch = Sketch()
 
 // The moment that's chosen on the timeline, while the player is planning.
 pub var moment: Int? = none
+
+// Whether the last thing that the player did was to try for one pencil press too many.
+pub var was_refused = false
+
+pub live waiting = @sketch.waiting(game.now)
 
 pub live is_planning = @moment is not none
 pub live can_plan = game.application.status() == :open and not game.is_demonstrating
@@ -19,6 +26,7 @@ pub fn go_to(time: Int) {
   if not @can_plan { return }
   game.pause()
   @moment = time.clamp(@start, @end)
+  @was_refused = false
 }
 
 pub fn step(quarters: Int) {
@@ -37,3 +45,18 @@ pub fn leave() {
   @moment = none
   Window.focus("desk")
 }
+
+pub fn put(point: Point) {
+  time = @moment else return
+  @was_refused = not @sketch.put(Press { time, point })
+}
+
+pub fn rub_out(time: Int) {
+  chosen = @moment else return
+  @sketch.rub_out(time)
+
+  // The timeline may be shorter now.
+  go_to(chosen)
+}
+
+pub fn clear() { @sketch = Sketch() }

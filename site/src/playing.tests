@@ -1,5 +1,5 @@
 // Helpers that play the page as a person would, by what it draws and not by what the rules know.
-import test_tabs { BrowserTab, css, open_tab, wait }
+import test_tabs { BrowserTab, becomes_true, css, open_tab, wait }
 import ./cases/cases { cases }
 import ./cases/minutes { timestamp }
 import ./rules/deal { Deal }
@@ -114,4 +114,26 @@ pub fn pm(hours: Int, minutes: Int = 0) -> Int { hours * hour + minutes * minute
 pub fn go_to(tab: BrowserTab, time: Int) {
   tab.type("Timeline", "{time / (15 * minute)}")
   expect time_of_day(tab) == timestamp(time)
+}
+
+pub fn pencil_in(tab: BrowserTab, presses: [(Int, (Int, Int))]) {
+  for (time, point) in presses {
+    go_to(tab, time)
+    stamp_at(tab, point)
+  }
+}
+
+// It wins case 1, on its first desk.
+pub const shed_plan = [(pm(3, 45), (783, 487)), (pm(5, 15), (1767, 631)), (pm(6, 45), (1254, 1422))]
+
+// At ten frames a second, each frame of the fast pace is a quarter of an office hour.
+pub fn open_by_quarters(address: Str) -> BrowserTab {
+  tab = open_office(address)
+  tab.set_frame_rate(10)
+  tab.press("3")
+  tab
+}
+
+pub fn wait_until(tab: BrowserTab, time: Int) {
+  expect becomes_true(30s, () => time_of_day(tab) == timestamp(time))
 }

@@ -30,6 +30,8 @@
   pointer-events: none;
 }
 
+.notice.refusal { background: #ffcac4; }
+
 #surface {
   display: block;
   width: 100%;

@@ -13,6 +13,7 @@ import ../scene
 import ../sound
 import ./chalk { ChalkRing }
 import ./paper { Area, Impression, Paper, caption }
+import ./pencil_marks { PencilCrosses }
 import ./signs { spread }
 import ./stamp { Stamp }
 
@@ -44,13 +45,20 @@ pub view Desk() {
       if advice.on_show is some(shown) and advice.next_press is some(press) {
         <ChalkRing press={press} room={shown.room}/>
       }
+      if pencil.is_planning { <PencilCrosses/> }
       <Stamp/>
       if game.application.entries.last() is some(entry) {
         <Callout entry={entry} key={entry.press.time}/>
       }
     </svg>
     if pencil.is_planning {
-      <p class="notice">"In pencil. Nothing here is real."</p>
+      <p class="notice" class.refusal={pencil.was_refused} role="status">
+        if pencil.was_refused {
+          "A plan holds only eight presses. Rub one out first."
+        } else {
+          "In pencil. Nothing here is real."
+        }
+      </p>
     } else if game.is_paused {
       <p class="notice">"Gone to lunch. Press the desk to carry on."</p>
     } else if game.is_demonstrating {
@@ -61,9 +69,9 @@ pub view Desk() {
 
 view Blotter() {
   <g class="blotter">
-    for number, entry in game.application.entries key number {
+    for number, entry in scene.application.entries key number {
       if entry.marks.all(mark => mark is none) {
-        <Impression spot={entry.press.point} number={number + 1}/>
+        <Impression spot={entry.press.point} number={number + 1} is_penciled={number >= game.application.entries.size}/>
       }
     }
   </g>
@@ -80,7 +88,8 @@ view Sheets() {
         index={index}
         wording={game.case.forms[index]}
         layout={layout}
-        entries={game.application.entries}
+        entries={scene.application.entries}
+        inked={game.application.entries.size}
       />
     </Sliding>
   }
@@ -89,7 +98,7 @@ view Sheets() {
 // The boxes that matter are drawn again over the whole pile, so no sheet can hide one. The red ones
 // come last, since they overrule whatever they cross, and the letters go over them all.
 view ShowThrough() {
-  live shown = highlights(game.application, scene.time)
+  live shown = highlights(scene.application, scene.time)
   live lettered = @shown.filter(highlight => highlight.cue != :dangerous)
 
   for highlight in @lettered key highlight.form { <LitBox highlight={highlight}/> }

@@ -28,12 +28,12 @@ pub view Docket() {
 }
 
 view PermitRow(index: Size) {
-  live percent_left = match game.application.permits[index] {
+  live percent_left = match scene.application.permits[index] {
     :issued(until) => F64(max(until - scene.time, 0) * 1000 / game.forms[index].lifetime) / 10.0
     else => 0.0
   }
 
-  live is_valid = game.application.permits[index].is_valid(scene.time)
+  live is_valid = scene.application.permits[index].is_valid(scene.time)
 
   <li
     class="tint-{index}"
@@ -43,12 +43,12 @@ view PermitRow(index: Size) {
     <span class="time-left" style.width="{@percent_left}%"></span>
     <b class="letter">{letter(index)}</b>
     <span class="title">{game.case.forms[index].title}</span>
-    <span class="standing">{remarks.standing(game.application, index, scene.time)}</span>
+    <span class="standing">{remarks.standing(scene.application, index, scene.time)}</span>
   </li>
 }
 
 view Ink() {
-  live left = game.application.ink_left()
+  live left = scene.application.ink_left()
 
   <div class="ink">
     <span class="drops" aria-hidden="true">

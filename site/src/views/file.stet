@@ -118,6 +118,7 @@ view Exhibits() {
             wording={game.case.forms[index]}
             layout={layout}
             entries={game.application.entries}
+            inked={game.application.entries.size}
           />
         </svg>
       }

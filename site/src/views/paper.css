@@ -16,5 +16,7 @@
 .rim, .inner-rim { fill: none; stroke: currentColor; }
 .rim { stroke-width: 8; stroke-dasharray: 90 2 41 3 130 2 60 1; }
 .inner-rim { stroke-width: 2.5; }
+.impression.penciled { color: #596270; }
+.penciled .rim { stroke-width: 5; stroke-dasharray: 14 9; }
 .seen { font: 700 27px var(--font-sans); }
 .serial { font: 700 36px var(--font-heading); }

@@ -13,7 +13,8 @@ pub fn title_lines(title: Str, layout: Layout) -> List<Text> {
   wrap(title, (layout.width - 50) / letter_width)
 }
 
-pub view Paper(index: Size, wording: Wording, layout: Layout, entries: [Entry]) {
+// Any entries after the first `inked` are in pencil.
+pub view Paper(index: Size, wording: Wording, layout: Layout, entries: [Entry], inked: Size) {
   <g class="paper tint-{index}">
     <rect class="stock" width={layout.width} height={layout.height} rx="6"/>
     <line class="perforation" x1="8" y1="12" x2={layout.width - 8} y2="12"/>
@@ -33,7 +34,7 @@ pub view Paper(index: Size, wording: Wording, layout: Layout, entries: [Entry]) 
       for number, entry in entries key number {
         mark = entry.marks[index] else continue
         is_carbon = entry.marks[..index].any(upper => upper is not none)
-        <Impression spot={mark.spot} number={number + 1} is_carbon={is_carbon}/>
+        <Impression spot={mark.spot} number={number + 1} is_carbon={is_carbon} is_penciled={number >= inked}/>
       }
     </svg>
   </g>
@@ -62,8 +63,8 @@ pub view Area(area: Rect, ...rect) {
 }
 
 // The mark of one press. The top sheet takes the ink, and those beneath get it in carbon.
-pub view Impression(spot: Point, number: Int, is_carbon: Bool = false) {
-  <g class="impression" class.carbon={is_carbon} transform="translate({spot.x} {spot.y})">
+pub view Impression(spot: Point, number: Int, is_penciled: Bool, is_carbon: Bool = false) {
+  <g class="impression" class.carbon={is_carbon} class.penciled={is_penciled} transform="translate({spot.x} {spot.y})">
     <g transform="rotate({number * 23 % 50 - 30})">
       <circle class="rim" r={stamp_radius - 4}/>
       <circle class="inner-rim" r={stamp_radius - 14}/>

@@ -23,4 +23,11 @@
 .knob { fill: #8f3521; }
 .shine { fill: #ffffff59; }
 
+.put-down { visibility: hidden; }
+.pencil { stroke: var(--graphite); stroke-width: 4; stroke-linejoin: round; }
+.wood { fill: #f0d7ac; }
+.lead { fill: var(--graphite); }
+.paint { fill: #f2b632; }
+.eraser { fill: #ef8fa8; }
+
 @media (prefers-reduced-motion: reduce) { .tool.struck { animation: none; } }
