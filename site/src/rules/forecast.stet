@@ -1,10 +1,13 @@
 // What pencil presses would do. They're played on a copy of the application, by the very code that
 // judges a real press.
 import ./application { Application, Entry, presses_of }
+import ./blame { Fault, find_fault, find_sleeper }
+import ./chances { Room }
 import ./paperwork { Paperwork }
-import ./regulations { are_allowed }
+import ./regulations { are_allowed, wins }
 import ./sheet { Press }
 import ./sketch { Sketch }
+import ./slips { always_wins, is_sure_win }
 
 // What became of a pencil press, or would.
 pub type Outcome = made(Entry) | case_closed | no_ink | reinking | used | missed
@@ -54,4 +57,33 @@ fn try_press(edit application: Application, press: Press) -> Outcome {
     :out_of_ink => :no_ink
     :open => :reinking
   }
+}
+
+// `presses` counts the real ones too. The fault is why there isn't the next size of room.
+pub data Win { presses: Size, room: Room?, fault: Fault? }
+
+// How these pencil presses win, if they do. The room is for those that the stamp could make.
+pub fn win(real: Application, penciled: [Press], now: Int) -> Win? {
+  spec past = presses_of(real.entries)
+  spec all_told = accepted(real.paperwork, past, penciled)
+  claim (result is not none) == wins(real.paperwork, all_told)
+  claim if result is some(found) { found.presses == all_told.size }
+  claim if result is some(found) and found.room is some(room) {
+    always_wins(real.paperwork, past, all_told[past.size..], room, now)
+  }
+
+  ending = after(real, penciled)
+  if ending.status() != :granted { return none }
+  presses = ending.entries.size
+  plan = ending.entries[real.entries.size..].map(entry => entry.press)
+  var fault: Fault? = none
+  for room in [Room.ample, Room.tight] {
+    if is_sure_win(real, plan, room, now) {
+      fault = find_sleeper(real, plan, penciled, room) else return Win { presses, room, fault }
+    } else {
+      fault = find_fault(real, plan, room, now)
+    }
+  }
+
+  Win { presses, room: none, fault }
 }

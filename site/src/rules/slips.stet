@@ -52,8 +52,38 @@ pub fn is_sound(application: Application, plan: [Press], room: Room) -> Bool {
   true
 }
 
+// The clerk's check, without its proviso.
+pub fn is_sure_win(application: Application, plan: [Press], room: Room, now: Int) -> Bool {
+  spec past = presses_of(application.entries)
+  claim if result { always_wins(application.paperwork, past, plan, room, now) }
+
+  first = plan.first() else return false
+  is_surely_inked(application, first, now) and is_sound(application, plan, room)
+}
+
+// Any mix of slips within the room wins, if it begins now or later.
+pub spec fn always_wins(
+  paperwork: Paperwork,
+  past: [Press],
+  plan: [Press],
+  room: Room,
+  now: Int,
+) -> Bool {
+  every made: List<Press> {
+    if made.size == plan.size
+        and every index, press in made { press.time >= now and is_near(press, plan[index], room) } {
+      has_win(paperwork, past + made)
+    }
+  }
+}
+
+// The stamp is ready for this press, however early it comes.
+pub fn is_surely_inked(application: Application, press: Press, now: Int) -> Bool {
+  application.can_press(max(now, press.time - leeway))
+}
+
 // There's time to re-ink even between a late press and an early one.
-fn is_unhurried(plan: [Press]) -> Bool {
+pub fn is_unhurried(plan: [Press]) -> Bool {
   every next in 1..plan.size {
     plan[next].time - plan[next - 1].time >= reinking_time + 2 * leeway
   }
@@ -98,7 +128,7 @@ fn gains_goal(application: Application, plan: [Press], room: Room) -> Bool {
 // The permits that a later press is sure to leave, or none if it might hit a box that cancels. It
 // might be late for the permits that it needs and early for those that it gives, so this assumes
 // both.
-fn sure_permits(
+pub fn sure_permits(
   application: Application,
   before: [Permit],
   press: Press,
