@@ -66,6 +66,14 @@ dialog h2 { font: 700 1.6rem var(--font-heading); }
 
 .counter { display: grid; grid-template-columns: minmax(0, 1fr) 336px; gap: 20px; align-items: start; }
 .timeline { margin-top: 10px; }
+.papers { display: grid; grid-template-columns: minmax(0, 1fr); gap: 8px; align-items: start; }
+
+/* The plan goes above the docket, unless there's room for a column of its own. */
+@media (min-width: 1200px) and (min-height: 541px) and (min-aspect-ratio: 7 / 5) {
+  .with-plan :is(.masthead, .counter) { width: min(100%, max(64rem, (100dvh - 140px) * 4 / 3 + 620px)); }
+  .with-plan .counter { grid-template-columns: minmax(0, 1fr) 600px; }
+  .with-plan .papers { grid-template-columns: minmax(0, 1fr) 336px; gap: 12px; }
+}
 
 @media (max-width: 640px), (max-width: 1000px) and (orientation: portrait) {
   :root { --desk-edge: 5px; }
@@ -75,16 +83,18 @@ dialog h2 { font: 700 1.6rem var(--font-heading); }
   .planning #desk { max-width: calc((100dvh - 176px) * 4 / 3); }
 }
 
-/* On a phone that's held sideways, the timeline goes beside the desk. */
+/* On a phone that's held sideways, the timeline and the plan go beside the desk. */
 @media (max-height: 540px) and (min-width: 530px) {
-  .planning .counter { grid-template: "desk timeline" auto "desk docket" 1fr / minmax(0, 1fr) 336px; row-gap: 8px; }
-  .planning .workspace { display: contents; }
-  .planning #desk { grid-area: desk; width: 100%; max-width: calc((100dvh - 68px) * 4 / 3); }
+  .planning .counter { grid-template: "desk timeline" auto "desk plan" auto "desk docket" 1fr / minmax(0, 1fr) 336px; row-gap: 8px; }
+  .planning :is(.workspace, .papers) { display: contents; }
+  .planning #desk { grid-area: desk; position: sticky; top: 10px; width: 100%; max-width: calc((100dvh - 68px) * 4 / 3); }
   .planning .timeline { grid-area: timeline; margin: 0; }
+  .planning .plan { grid-area: plan; }
   .planning .docket { grid-area: docket; }
 
   @media (max-width: 740px) {
-    .planning .counter { grid-template: "desk timeline" "docket docket" / minmax(0, 1fr) 252px; column-gap: 8px; }
+    .planning .counter { grid-template: "desk timeline" auto "desk plan" 1fr "docket docket" / minmax(0, 1fr) 252px; column-gap: 8px; }
+    .planning .docket { z-index: 1; }
   }
 }
 

@@ -12,6 +12,7 @@ import ./views/desk { Desk }
 import ./views/docket { Docket }
 import ./views/file { CaseFile }
 import ./views/guidance { Guidance }
+import ./views/plan { Plan }
 import ./views/remark { Remark }
 import ./views/timeline { Timeline }
 
@@ -33,6 +34,7 @@ view Page() {
   <div
     class="office light"
     class.planning={pencil.is_planning}
+    class.with-plan={pencil.is_on_show and not game.is_reading_file}
     on.keydown={keyboard.key_down(event)}
     on.keyup={hand.release_arrow(event.key)}
     on.pointerdown={hand.note_click_elsewhere(event)}
@@ -70,7 +72,10 @@ view Page() {
           <Desk/>
           if pencil.moment is some(moment) { <Timeline moment={moment}/> } else { <Remark/> }
         </div>
-        <Docket/>
+        <div class="papers">
+          if pencil.is_on_show { <Plan/> }
+          <Docket/>
+        </div>
       </main>
     }
     if game.overlay == :cabinet { <Cabinet/> }

@@ -1,5 +1,6 @@
 // Planning in pencil. It stops the clock, and otherwise only reads the game.
 import ./game
+import ./rules/forecast
 import ./rules/geometry { Point }
 import ./rules/sheet { Press }
 import ./rules/sketch { Sketch, first_moment, quarter }
@@ -13,6 +14,11 @@ pub var moment: Int? = none
 pub var was_refused = false
 
 pub live waiting = @sketch.waiting(game.now)
+pub live outcomes = forecast.outcomes(game.application, @sketch, game.now)
+pub live win = forecast.win(game.application, @waiting, game.now)
+
+// The clerk's turn hides the plan.
+pub live is_on_show = @is_planning or not (@sketch.items.is_empty() or game.is_demonstrating)
 
 pub live is_planning = @moment is not none
 pub live can_plan = game.application.status() == :open and not game.is_demonstrating
@@ -33,10 +39,14 @@ pub fn step(quarters: Int) {
   if @moment is some(time) { go_to(time + quarters * quarter) }
 }
 
-pub fn toggle() {
-  if @is_planning { return leave() }
-  go_to(@start)
+// Goes to a moment from a button elsewhere on the page, ready for a press.
+pub fn visit(time: Int) {
+  go_to(time)
   if @is_planning { Window.focus("desk") }
+}
+
+pub fn toggle() {
+  if @is_planning { leave() } else { visit(@start) }
 }
 
 // The desk stays paused. The timeline may have had the focus, so the keys go back to the desk.

@@ -137,3 +137,7 @@ pub fn open_by_quarters(address: Str) -> BrowserTab {
 pub fn wait_until(tab: BrowserTab, time: Int) {
   expect becomes_true(30s, () => time_of_day(tab) == timestamp(time))
 }
+
+pub fn outcomes(tab: BrowserTab) -> List<Text> { tab.texts(css(".plan .outcome")) }
+
+pub fn verdict(tab: BrowserTab) -> Text { tab.texts(css(".plan-verdict")).join("") }

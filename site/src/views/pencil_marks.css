@@ -1,4 +1,4 @@
-.cross { opacity: 0.5; pointer-events: none; }
+.cross { opacity: 0.4; pointer-events: none; }
 .cross.chosen { opacity: 1; }
 .cross path { stroke: var(--graphite); stroke-width: 7; stroke-linecap: round; }
 .cross .edge { stroke: white; stroke-width: 15; }
