@@ -86,6 +86,7 @@ fn begin(take fresh: Attempt) {
   @overlay = none
   @is_paused = false
   @is_demonstrating = false
+  pencil.rewind()
   Window.focus("desk")
 }
 
@@ -110,6 +111,7 @@ pub fn show(wanted: Overlay?) { @overlay = wanted }
 pub fn stamp(point: Point) {
   if @is_paused { return toggle_pause() }
   if @is_demonstrating or not bring_down(Press { time: @now, point }) { return }
+  pencil.note_press(@now)
   progress.record(@case_index, @attempt.seals())
 }
 

@@ -13,9 +13,17 @@ pub var moment: Int? = none
 // Whether the last thing that the player did was to try for one pencil press too many.
 pub var was_refused = false
 
+// Whether the plan has been a winning one since it was last changed or begun again.
+var has_won = false
+
 pub live waiting = @sketch.waiting(game.now)
 pub live outcomes = forecast.outcomes(game.application, @sketch, game.now)
 pub live win = forecast.win(game.application, @waiting, game.now)
+
+pub live is_spoiled = @has_won and @win is none
+
+// The next press that can be made, by its place in the sketch.
+pub live next = @outcomes.find_where(outcome => outcome is :made(_))
 
 // The clerk's turn hides the plan.
 pub live is_on_show = @is_planning or not (@sketch.items.is_empty() or game.is_demonstrating)
@@ -59,14 +67,28 @@ pub fn leave() {
 pub fn put(point: Point) {
   time = @moment else return
   @was_refused = not @sketch.put(Press { time, point })
+  if not @was_refused { @has_won = @win is not none }
 }
 
 pub fn rub_out(time: Int) {
   chosen = @moment else return
   @sketch.rub_out(time)
+  @has_won = @win is not none
 
   // The timeline may be shorter now.
   go_to(chosen)
+}
+
+// The player has just made a real press.
+pub fn note_press(time: Int) {
+  @sketch.use_up(time)
+  @has_won = @has_won or @win is not none
+}
+
+// A new attempt has just begun.
+pub fn rewind() {
+  @sketch.rewind()
+  @has_won = @win is not none
 }
 
 pub fn clear() { @sketch = Sketch() }

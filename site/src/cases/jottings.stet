@@ -15,11 +15,14 @@ pub fn outcome(found: Outcome) -> Text {
   }
 }
 
+pub const spoiled = "The plan no longer wins."
+
 pub fn verdict(win: Win?) -> Text {
   found = win else return "The plan doesn’t win."
   wins = "The plan wins in {found.presses.with_noun("press", "presses")}"
   match found.room {
     some(room) => "{wins}, with {room.units} units of room."
+    none if found.fault is none => "{wins}."  // It has no press left to make.
     none => "{wins}, with no room."
   }
 }

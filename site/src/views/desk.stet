@@ -13,7 +13,7 @@ import ../scene
 import ../sound
 import ./chalk { ChalkRing }
 import ./paper { Area, Impression, Paper, caption }
-import ./pencil_marks { PencilCrosses }
+import ./pencil_marks { PencilCrosses, PencilRing }
 import ./signs { spread }
 import ./stamp { Stamp }
 
@@ -45,7 +45,11 @@ pub view Desk() {
       if advice.on_show is some(shown) and advice.next_press is some(press) {
         <ChalkRing press={press} room={shown.room}/>
       }
-      if pencil.is_planning { <PencilCrosses/> }
+      if pencil.is_planning {
+        <PencilCrosses/>
+      } else if pencil.is_on_show and pencil.next is some(index) {
+        <PencilRing press={pencil.sketch.items[index].press} room={pencil.win?.room}/>
+      }
       <Stamp/>
       if game.application.entries.last() is some(entry) {
         <Callout entry={entry} key={entry.press.time}/>

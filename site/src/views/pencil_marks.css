@@ -4,3 +4,19 @@
 .cross .edge { stroke: white; stroke-width: 15; }
 .cross circle { fill: var(--graphite); stroke: white; stroke-width: 6; }
 .cross text { font: 700 64px var(--font-sans); text-anchor: middle; fill: white; }
+
+.pencil-ring { color: var(--graphite); pointer-events: none; }
+.pencil-ring.due { color: #d6178f; }
+.pencil-ring circle { fill: none; stroke: currentColor; stroke-width: 8; }
+.pencil-ring .edge circle { stroke: white; stroke-width: 17; }
+.pencil-ring .spot { fill: currentColor; stroke: white; paint-order: stroke; }
+
+.pencil-ring text {
+  font: italic 700 62px var(--font-heading);
+  text-anchor: middle;
+  fill: currentColor;
+  stroke: white;
+  stroke-width: 14;
+  stroke-linejoin: round;
+  paint-order: stroke;
+}

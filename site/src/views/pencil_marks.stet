@@ -1,7 +1,9 @@
 // What the pencil draws on the desk itself.
 import ../pencil
-import ../rules/geometry { Point }
-import ../rules/sheet { desk }
+import ../rules/chances { Room }
+import ../rules/geometry { Point, Rect }
+import ../rules/sheet { Press, desk, stamp_radius }
+import ./chalk { closing_radius, countdown, is_due }
 
 // A cross for each pencil press, with its number beside it. Those of other moments are faint.
 pub view PencilCrosses() {
@@ -19,4 +21,25 @@ pub view PencilCrosses() {
       <text x={tag.x} y={tag.y + 23}>{index + 1}</text>
     </g>
   }
+}
+
+const dot_radius = 5
+
+// Where the plan presses next. It keeps time as the clerk's chalk does, but it's dark and thin, and
+// its label is beneath it, so both can be read at one spot.
+pub view PencilRing(press: Press, room: Room?) {
+  label = Rect { ..desk.grown(-170), bottom: desk.bottom - 20 }
+    .nearest_to(press.point.plus(Point { x: 0, y: stamp_radius + 84 }))
+    .minus(press.point)
+
+  <g class="pencil-ring" class.due={is_due(press)} transform="translate({press.point.x} {press.point.y})">
+    for stroke in 0..2 {
+      <g class.edge={stroke == 0}>
+        <circle r={stamp_radius + 14}/>
+        <circle class="closing" r={closing_radius(press)}/>
+      </g>
+    }
+    <circle class="spot" r={room?.units else dot_radius}/>
+    <text x={label.x} y={label.y}>"pencil: {countdown(press)}"</text>
+  </g>
 }

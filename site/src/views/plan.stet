@@ -12,6 +12,8 @@ pub view Plan() {
     <p class="plan-verdict" class.wins={pencil.win is not none} role="status">
       if pencil.sketch.items.is_empty() {
         "Choose a moment, and press the desk."
+      } else if pencil.is_spoiled {
+        {jottings.spoiled}
       } else {
         {jottings.verdict(pencil.win)}
       }
