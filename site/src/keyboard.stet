@@ -24,9 +24,9 @@ pub const commands: List<Command<Shortcut>> = [
   Command { id: :pace(:normal), label: "Normal pace", keys: "2" },
   Command { id: :pace(:fast), label: "Fast pace", keys: "3" },
   Command { id: :plan, label: "Plan in pencil", keys: "l" },
-  Command { id: :step(-1), label: "Earlier", keys: "," },
-  Command { id: :step(1), label: "Later", keys: "." },
-  Command { id: :rub_out, label: "Rub out", keys: "x" },
+  Command { id: :step(-1), label: "Plan earlier", keys: "," },
+  Command { id: :step(1), label: "Plan later", keys: "." },
+  Command { id: :rub_out, label: "Rub out this press", keys: "x" },
   Command { id: :stop_planning, label: "Stop planning", keys: "escape" },
   Command { id: :advice, label: "Ask the clerk", keys: "h" },
   Command { id: :demonstration, label: "Watch the clerk", keys: "v" },

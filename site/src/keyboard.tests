@@ -115,3 +115,9 @@ test "every key is listed at any width, and the list fits its dialog" {
     expect not tab.overflows_horizontally(css("dialog, dialog div"))
   }
 }
+
+test "How to play explains the pencil" {
+  tab = open_office("/")
+  tab.click("How to play")
+  expect tab.is_visible("Planning in pencil") and tab.has_text(css("dialog"), "step the timeline")
+}

@@ -1,5 +1,6 @@
 .guidance { width: 40rem; }
 h2 { outline: none; }
+h3 { margin: 16px 0 0; font: 700 1.2rem var(--font-heading); }
 p { margin: 10px 0; }
 ul { display: grid; gap: 8px; margin: 14px 0; padding: 0; list-style: none; }
 li { display: grid; grid-template-columns: 46px 1fr; align-items: center; gap: 12px; margin: 0; }

@@ -37,6 +37,17 @@ pub view Guidance() {
       "before you start. The clerk has finished every desk that you’re dealt. Use no more presses "
       "than the clerk did to earn three seals. Asking the clerk costs the third."
     </p>
+    <h3>"Planning in pencil"</h3>
+    <p>
+      "“Plan in pencil” stops the clock, and costs no ink and no seal. Drag or step the timeline to "
+      "a moment, and press the desk to pencil a press there. Press again to move it. You can have "
+      "eight, and rub any out. The list says what each would do, and whether the plan wins."
+    </p>
+    <p>
+      "Back in play, a dark ring closes on your next pencil press, but you still have to stamp it. "
+      "Its spot is your plan’s room: you can be that far off, and a quarter of an hour early or "
+      "late, and still win. A mere dot promises nothing. Starting over keeps the plan."
+    </p>
     <shortcuts.Sheet class="keys" commands={keyboard.commands}/>
     <button class="primary" on.click={game.show(none)}>"Understood"</button>
   </dialog.Dialog>
