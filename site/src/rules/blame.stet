@@ -46,10 +46,16 @@ fn reaches_goal(paperwork: Paperwork, held: List<Permit>, exact: [Press]) -> Boo
 // A pencil press that's a quarter hour after one of the plan's can't be made, unless that one comes
 // a whole quarter hour early. Then it gets the ring, so the room has to allow for it: it needs ink,
 // time before the next press, and to be clear of the red boxes.
-pub fn find_sleeper(application: Application, plan: [Press], penciled: [Press], room: Room) -> Fault? {
+pub fn find_sleeper(
+  application: Application,
+  plan: [Press],
+  penciled: [Press],
+  room: Room,
+) -> Fault? {
   var spare_ink = application.ink_left() - plan.size
   for next in 1..plan.size {
-    sleeper = penciled.first_where(press => press.time == plan[next - 1].time + leeway) else continue
+    sleeper =
+      penciled.first_where(press => press.time == plan[next - 1].time + leeway) else continue
     spare_ink -= 1
     is_safe = application.paperwork.forms.all(form => is_clear(form.sheet, sleeper, room))
     if not (spare_ink >= 0 and is_safe and is_unhurried([sleeper, plan[next]])) {

@@ -14,9 +14,7 @@ pub view ChalkRing(press: Press, room: Room) {
       </g>
     }
     <circle class="spot" r={room.units}/>
-    <text y={-stamp_radius - 38}>
-      {countdown(press)}
-    </text>
+    <text y={-stamp_radius - 38}>{countdown(press)}</text>
   </g>
 }
 

@@ -75,7 +75,11 @@ view Blotter() {
   <g class="blotter">
     for number, entry in scene.application.entries key number {
       if entry.marks.all(mark => mark is none) {
-        <Impression spot={entry.press.point} number={number + 1} is_penciled={number >= game.application.entries.size}/>
+        <Impression
+          spot={entry.press.point}
+          number={number + 1}
+          is_penciled={number >= game.application.entries.size}
+        />
       }
     }
   </g>

@@ -44,7 +44,7 @@ pub view Guidance() {
       "eight, and rub any out. The list says what each would do, and whether the plan wins."
     </p>
     <p>
-      "Back in play, a dark ring closes on your next pencil press, but you still have to stamp it. "
+      "Back in play, a pink ring closes on your next pencil press, but you still have to stamp it. "
       "Its spot is your plan’s room: you can be that far off, and a quarter of an hour early or "
       "late, and still win. A mere dot promises nothing. Starting over keeps the plan."
     </p>

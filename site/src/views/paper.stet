@@ -34,7 +34,12 @@ pub view Paper(index: Size, wording: Wording, layout: Layout, entries: [Entry], 
       for number, entry in entries key number {
         mark = entry.marks[index] else continue
         is_carbon = entry.marks[..index].any(upper => upper is not none)
-        <Impression spot={mark.spot} number={number + 1} is_carbon={is_carbon} is_penciled={number >= inked}/>
+        <Impression
+          spot={mark.spot}
+          number={number + 1}
+          is_carbon={is_carbon}
+          is_penciled={number >= inked}
+        />
       }
     </svg>
   </g>
@@ -64,7 +69,12 @@ pub view Area(area: Rect, ...rect) {
 
 // The mark of one press. The top sheet takes the ink, and those beneath get it in carbon.
 pub view Impression(spot: Point, number: Int, is_penciled: Bool, is_carbon: Bool = false) {
-  <g class="impression" class.carbon={is_carbon} class.penciled={is_penciled} transform="translate({spot.x} {spot.y})">
+  <g
+    class="impression"
+    class.carbon={is_carbon}
+    class.penciled={is_penciled}
+    transform="translate({spot.x} {spot.y})"
+  >
     <g transform="rotate({number * 23 % 50 - 30})">
       <circle class="rim" r={stamp_radius - 4}/>
       <circle class="inner-rim" r={stamp_radius - 14}/>

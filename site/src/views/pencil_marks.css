@@ -5,11 +5,11 @@
 .cross circle { fill: var(--graphite); stroke: white; stroke-width: 6; }
 .cross text { font: 700 64px var(--font-sans); text-anchor: middle; fill: white; }
 
-.pencil-ring { color: var(--graphite); pointer-events: none; }
-.pencil-ring.due { color: #d6178f; }
-.pencil-ring circle { fill: none; stroke: currentColor; stroke-width: 8; }
-.pencil-ring .edge circle { stroke: white; stroke-width: 17; }
-.pencil-ring .spot { fill: currentColor; stroke: white; paint-order: stroke; }
+.pencil-ring { color: #e0189a; pointer-events: none; }
+.pencil-ring circle { fill: none; stroke: currentColor; stroke-width: 12; }
+.pencil-ring .edge circle { stroke: #ffd9f1; stroke-width: 18; }
+.pencil-ring.due .closing { stroke-width: 28; }
+.pencil-ring .spot { fill: currentColor; stroke: white; stroke-width: 8; paint-order: stroke; }
 
 .pencil-ring text {
   font: italic 700 62px var(--font-heading);

@@ -25,14 +25,19 @@ pub view PencilCrosses() {
 
 const dot_radius = 5
 
-// Where the plan presses next. It keeps time as the clerk's chalk does, but it's dark and thin, and
-// its label is beneath it, so both can be read at one spot.
+// Where the plan presses next. It keeps time as the clerk's chalk does, but it's pink and unbroken,
+// and its label is beneath it, so both can be read at one spot.
 pub view PencilRing(press: Press, room: Room?) {
-  label = Rect { ..desk.grown(-170), bottom: desk.bottom - 20 }
-    .nearest_to(press.point.plus(Point { x: 0, y: stamp_radius + 84 }))
-    .minus(press.point)
+  label = Rect { ..desk.grown(-170), bottom: desk.bottom - 20 }.nearest_to(press.point.plus(Point {
+    x: 0,
+    y: stamp_radius + 84,
+  })).minus(press.point)
 
-  <g class="pencil-ring" class.due={is_due(press)} transform="translate({press.point.x} {press.point.y})">
+  <g
+    class="pencil-ring"
+    class.due={is_due(press)}
+    transform="translate({press.point.x} {press.point.y})"
+  >
     for stroke in 0..2 {
       <g class.edge={stroke == 0}>
         <circle r={stamp_radius + 14}/>
