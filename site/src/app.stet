@@ -27,6 +27,11 @@ claim before game.bring_down(press) {
   game.is_demonstrating or (press.point == hand.position and not game.is_paused)
 }
 
+// While planning, the player makes no real press and is given no seal.
+claim before game.stamp(_) { not pencil.is_planning }
+claim before game.bring_down(_) { game.is_demonstrating or not pencil.is_planning }
+claim never uses progress.record except [game.stamp]
+
 // Seals go to the case on the desk.
 claim before progress.record(case_index, _) { case_index == game.case_index }
 

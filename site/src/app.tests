@@ -150,6 +150,14 @@ test "clicking about at random never breaks the page" {
   open_office("/?case=2").run_random_steps(40)
 }
 
+test "clicking about at random with a plan on show never breaks the page" {
+  set_time_limit(180s)
+  tab = open_office("/?case=6")
+  tab.press("l")
+  for key in ["space", ".", ".", "space"] { tab.press(key) }
+  tab.run_random_steps(40)
+}
+
 test "every sheet beneath a press is marked where it was drawn, and no other is" {
   set_time_limit(120s)
   tab = open_office("/?case=6")

@@ -31,6 +31,11 @@ pub live is_on_show = @is_planning or not (@sketch.items.is_empty() or game.is_d
 pub live is_planning = @moment is not none
 pub live can_plan = game.application.status() == :open and not game.is_demonstrating
 
+// So the clock is stopped, and the clerk makes no press either.
+tested claim if @is_planning {
+  game.is_paused and @can_plan and @start <= (@moment else 0) <= @end
+}
+
 // The ends of the timeline.
 pub live start = first_moment(game.now)
 pub live end = @sketch.last_moment(game.now)

@@ -3,7 +3,9 @@
 import ./application { Application, Entry, presses_of }
 import ./blame { Fault, find_fault, find_sleeper }
 import ./chances { Room }
+import ./layout { Field }
 import ./paperwork { Paperwork }
+import ./permit { are_fair }
 import ./regulations { are_allowed, wins }
 import ./sheet { Press }
 import ./sketch { Sketch }
@@ -24,6 +26,40 @@ pub fn after(real: Application, presses: [Press]) -> Application {
   application
 }
 
+// The same presses leave the same marks and rulings, whether they're real or in pencil.
+pub proof fn is_faithful(real: Application, penciled: Application, done: Int) {
+  require real.paperwork == penciled.paperwork
+  require presses_of(real.entries) == presses_of(penciled.entries)
+  require 0 <= done < real.entries.size
+  claim real.entries[done] == penciled.entries[done]
+
+  if done > 0 { is_faithful(real, penciled, done - 1) }
+  spec one = real.entries[done]
+  spec other = penciled.entries[done]
+  prove one.press == other.press
+  prove one.before.size == other.before.size
+  prove every index in 0..one.before.size { one.before[index] == other.before[index] }
+  prove one.before == other.before
+  prove every index in 0..one.marks.size { one.marks[index]?.spot == other.marks[index]?.spot }
+  fair_marks_agree(real.paperwork, one, other)
+}
+
+proof fn fair_marks_agree(paperwork: Paperwork, one: Entry, other: Entry) {
+  require one.press == other.press and one.before == other.before
+  require are_fair(one.marks, paperwork, one.before, one.press)
+  require are_fair(other.marks, paperwork, other.before, other.press)
+  require every index in 0..one.marks.size { one.marks[index]?.spot == other.marks[index]?.spot }
+  claim one.marks == other.marks
+
+  // No press is in two boxes of one sheet.
+  prove every index in 0..one.marks.size { one.marks[index] == other.marks[index] } by {
+    spec hit = paperwork.forms[index].sheet.field_hit(one.press)
+    prove every field: Field {
+      (hit == field) == paperwork.forms[index].sheet.is_hit(field, one.press)
+    }
+  }
+}
+
 // The `past` presses, and then each of the `tried` ones that the regulations allow in its turn.
 spec fn accepted(paperwork: Paperwork, past: [Press], tried: [Press]) -> [Press] {
   last = tried.last() else return past
@@ -34,6 +70,15 @@ spec fn accepted(paperwork: Paperwork, past: [Press], tried: [Press]) -> [Press]
 // An outcome for each of the sketch's presses.
 pub fn outcomes(real: Application, sketch: Sketch, now: Int) -> List<Outcome> {
   claim result.size == sketch.items.size
+  claim every index, outcome in result {
+    item = sketch.items[index]
+    (outcome == :used) == (item.standing(now) == :used)
+      and (outcome == :missed) == (item.standing(now) == :missed)
+      and if outcome is :made(entry) {
+        entry.press == item.press
+          and are_fair(entry.marks, real.paperwork, entry.before, item.press)
+      }
+  }
 
   var application = real, found = List<Outcome>()
   for item in sketch.items {
