@@ -36,11 +36,8 @@ pub proof fn is_faithful(real: Application, penciled: Application, done: Int) {
   if done > 0 { is_faithful(real, penciled, done - 1) }
   spec one = real.entries[done]
   spec other = penciled.entries[done]
-  prove one.press == other.press
   prove one.before.size == other.before.size
   prove every index in 0..one.before.size { one.before[index] == other.before[index] }
-  prove one.before == other.before
-  prove every index in 0..one.marks.size { one.marks[index]?.spot == other.marks[index]?.spot }
   fair_marks_agree(real.paperwork, one, other)
 }
 
@@ -51,13 +48,7 @@ proof fn fair_marks_agree(paperwork: Paperwork, one: Entry, other: Entry) {
   require every index in 0..one.marks.size { one.marks[index]?.spot == other.marks[index]?.spot }
   claim one.marks == other.marks
 
-  // No press is in two boxes of one sheet.
-  prove every index in 0..one.marks.size { one.marks[index] == other.marks[index] } by {
-    spec hit = paperwork.forms[index].sheet.field_hit(one.press)
-    prove every field: Field {
-      (hit == field) == paperwork.forms[index].sheet.is_hit(field, one.press)
-    }
-  }
+  prove every index in 0..one.marks.size { one.marks[index] == other.marks[index] }
 }
 
 // The `past` presses, and then each of the `tried` ones that the regulations allow in its turn.
