@@ -68,11 +68,15 @@ dialog h2 { font: 700 1.6rem var(--font-heading); }
 .timeline { margin-top: 10px; }
 .papers { display: grid; grid-template-columns: minmax(0, 1fr); gap: 8px; align-items: start; }
 
-/* The plan goes above the docket, unless there's room for a column of its own. */
+/* The plan goes above the docket while planning, and beneath it in play, unless there's room for a
+   column of its own. */
+.office:not(.planning) .plan { order: 1; margin-top: 8px; }
+
 @media (min-width: 1200px) and (min-height: 541px) and (min-aspect-ratio: 7 / 5) {
   .with-plan :is(.masthead, .counter) { width: min(100%, max(64rem, (100dvh - 140px) * 4 / 3 + 620px)); }
   .with-plan .counter { grid-template-columns: minmax(0, 1fr) 600px; }
   .with-plan .papers { grid-template-columns: minmax(0, 1fr) 336px; gap: 12px; }
+  .office.with-plan .plan { order: 0; margin: 0; }
 }
 
 @media (max-width: 640px), (max-width: 1000px) and (orientation: portrait) {

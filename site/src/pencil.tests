@@ -28,7 +28,7 @@ test "a wasted press uses one up, the next is missed, and starting over has them
   set_time_limit(120s)
   tab = following(shed_plan)
   wait_until(tab, pm(3, 45))
-  expect verdict(tab) == roomy_win and not tab.has_text(css(".remark"), "no longer wins")
+  expect verdict(tab) == roomy_win and tab.count(css(".notice")) == 0
   stamp_at(tab, (100, 100))
   expect crossed_out(tab) == ["1"]
     and outcomes(tab) == [
@@ -36,8 +36,7 @@ test "a wasted press uses one up, the next is missed, and starting over has them
       "Refused B and C, for want of a valid prerequisite.",
       "Refused D, for want of a valid prerequisite.",
     ]
-  expect verdict(tab) == "The plan no longer wins."
-    and tab.has_text(css(".remark"), "no longer wins")
+  expect verdict(tab) == "The plan no longer wins." and tab.texts(css(".notice")) == [verdict(tab)]
   wait_until(tab, pm(5, 30))
   expect crossed_out(tab) == ["1"] and offset(tab, ".pencil-ring") == (1767, 631)
   wait_until(tab, pm(5, 45))
@@ -117,4 +116,14 @@ test "choosing a press in play goes to its moment, unless it's past" {
   expect time_of_day(tab) == "Monday 5:15 pm" and tab.count(css(".pencil-ring")) == 0
   tab.click("Done")
   expect time_of_day(tab) == "Monday 4:00 pm"
+}
+
+test "in play, the plan never pushes the docket down" {
+  set_time_limit(120s)
+  tab = following(shed_plan)
+  for (width, height) in [(390, 700), (844, 390), (1024, 768), (1366, 700)] {
+    tab.resize(width, height)
+    (plan, docket) = (tab.bounding_box(css(".plan")), tab.bounding_box(css(".docket")))
+    expect docket.y <= plan.y and not docket.overlaps(plan)
+  }
 }

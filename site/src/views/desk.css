@@ -30,7 +30,7 @@
   pointer-events: none;
 }
 
-.notice.refusal { background: #ffcac4; }
+.notice.warning { background: #ffcac4; }
 
 #surface {
   display: block;

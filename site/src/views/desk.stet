@@ -1,6 +1,7 @@
 // The desk, with its rails and the sheets that slide along them.
 import ../advice
 import ../cases/case { letter }
+import ../cases/jottings
 import ../cases/remarks
 import ../game
 import ../hand
@@ -56,7 +57,7 @@ pub view Desk() {
       }
     </svg>
     if pencil.is_planning {
-      <p class="notice" class.refusal={pencil.was_refused} role="status">
+      <p class="notice" class.warning={pencil.was_refused} role="status">
         if pencil.was_refused {
           "A plan holds only eight presses. Rub one out first."
         } else {
@@ -67,6 +68,8 @@ pub view Desk() {
       <p class="notice">"Gone to lunch. Press the desk to carry on."</p>
     } else if game.is_demonstrating {
       <p class="notice">"The clerk has the stamp. Your turn is next."</p>
+    } else if pencil.is_spoiled {
+      <p class="notice warning">{jottings.spoiled}</p>
     }
   </div>
 }

@@ -1,10 +1,8 @@
 // The line under the desk, which says what the last press did.
 import ../advice
-import ../cases/jottings
 import ../cases/minutes { timestamp }
 import ../cases/remarks
 import ../game
-import ../pencil
 import ../rules/outlook { fewest_presses }
 
 live is_hopeless = game.application.status() == :open
@@ -19,7 +17,6 @@ pub view Remark() {
         "A press marks every sheet beneath the stamp."
       }
       if @is_hopeless { <strong>" There isn’t enough ink left to finish."</strong> }
-      if pencil.is_on_show and pencil.is_spoiled { <strong>" {jottings.spoiled}"</strong> }
     </p>
     <p class="advice" aria-live="polite">{tip()}</p>
   </div>
