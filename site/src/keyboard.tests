@@ -121,3 +121,11 @@ test "How to play explains the pencil" {
   tab.click("How to play")
   expect tab.is_visible("Planning in pencil") and tab.has_text(css("dialog"), "step the timeline")
 }
+
+test "How to play fits a laptop's screen, down to its button" {
+  tab = open_office("/")
+  tab.resize(1366, 700)
+  tab.press("?")
+  button = tab.bounding_box("Understood")
+  expect button.y + button.height <= 700.0
+}
