@@ -52,15 +52,10 @@ view PlanRow(number: Int, time: Int, outcome: Outcome) {
       <button
         class="ghost icon"
         aria-label="Rub out press {number}"
-        on.click={rub_out(time, event)}
+        on.click={pencil.rub_out(time)}
       >
         <Icon name={icons.eraser}/>
       </button>
     }
   </li>
-}
-
-// The next row moves up beneath the second half of a double click.
-fn rub_out(time: Int, event: PointerEvent) {
-  if event.click_count < 2 { pencil.rub_out(time) }
 }
