@@ -6,6 +6,7 @@ import ../rules/clerk { Advice }
 import ../rules/deal { Deal, works }
 import ../rules/dealer
 import ../rules/geometry { Point }
+import ../rules/office { Office, Strictness }
 import ../rules/office_time { cycle, hour, minute }
 import ../rules/outlook { fewest_presses }
 import ../rules/sheet { Press, desk }
@@ -220,4 +221,37 @@ test "partway through an attempt, room costs no press and no way, and the spot h
   }
 
   expect application.status() == :granted
+}
+
+test "a stricter office's plan suits an unsteady hand, and is never shorter than the usual one" (
+  seed: u16,
+  strictness: Strictness,
+) {
+  set_time_limit(120s)
+  var rng = random.new(seed)
+  case = cases[rng.below(cases.size)]
+  deal = (Office(deal_of(case, seed)).at(strictness) else return).deal
+  expect case.par() <= deal.plan.size <= case.ink
+  for _ in 0..10 {
+    var application = Application(deal.paperwork)
+    for press in deal.plan { _ = application.stamp(unsteady(press, 12, edit rng)) }
+    expect application.status() == :granted
+  }
+}
+
+test "the clerk's count at each first desk in each office, where only case 6 has one with no way" {
+  set_time_limit(120s)
+  (number, counts) = each(
+    (1, [3, 3, 3, 3]),
+    (2, [3, 3, 3, 3]),
+    (3, [4, 4, 5, 5]),
+    (4, [5, 5, 5, 6]),
+    (5, [4, 4, 5, 5]),
+    (6, [4, 4, 5, 0]),
+  )
+
+  usual = Office(deal_of(cases[number - 1], cases[number - 1].first_seed))
+  for strictness in 0..=3 {
+    expect (usual.at(strictness)?.deal.plan.size else 0) == counts[strictness]
+  }
 }

@@ -64,6 +64,18 @@ pub fn deal(recipe: Recipe, seed: Int) -> Deal? {
   none
 }
 
+// Deals paperwork whose tracks are already laid, if the clerk can finish it with the ink there is.
+pub fn deal_as_laid(paperwork: Paperwork) -> Deal? {
+  claim if result is some(found) { found.paperwork == paperwork }
+  claim if result is some(found) {
+    any room: Room { survives_slips(found.paperwork, [], found.plan, room) }
+  }
+
+  plan = try clerk.find_plan(Application(paperwork), 0, :tight)
+  found = try Deal.of(paperwork, plan)
+  if is_sound(Application(found.paperwork), found.plan, :tight) { with_more_room(found) } else { none }
+}
+
 // Tight room alone decides which desk is dealt and how many presses it takes, since an address has
 // to go on naming the same one. Only then does the clerk look for a roomier way through it.
 fn with_more_room(found: Deal) -> Deal {
