@@ -41,7 +41,7 @@ pub live case = cases[@case_index]
 pub live application = @attempt.application
 pub live forms = @attempt.deal.paperwork.forms
 
-// The page prints the case's terms, and the rules go by the deal's, so they have to be the same.
+// The page prints some terms from the case, and the rules go by the deal's, so they have to agree.
 tested claim @attempt.deal.paperwork.ink == @case.ink
   and @forms.map(form => (form.needs, form.lifetime))
     == @case.forms.map(form => (form.needs, form.hours * hour))

@@ -1,6 +1,7 @@
 // The office's written account of an application.
 import ../rules/application { Application, Entry }
 import ../rules/office_time { hour, minute }
+import ../rules/paperwork { Form }
 import ../rules/permit { Mark, Ruling }
 import ./case { Case, letter }
 import ./remarks { listed }
@@ -18,7 +19,7 @@ pub fn minutes(case: Case, application: Application) -> List<Minute> {
       found.append(expiries(case, entry, application.entries[index - 1].press.time))
     }
 
-    found.push(press_minute(case, application.entries[..index], entry))
+    found.push(press_minute(case, application.paperwork.forms, application.entries[..index], entry))
   }
 
   found
@@ -37,11 +38,15 @@ fn expiries(case: Case, entry: Entry, since: Int) -> List<Minute> {
   found.sorted_by(it => it.time)
 }
 
-fn press_minute(case: Case, earlier: [Entry], entry: Entry) -> Minute {
+fn press_minute(case: Case, forms: [Form], earlier: [Entry], entry: Entry) -> Minute {
   var notes = List<Note>()
   for form, marked in entry.marks {
     mark = marked else continue
-    notes.push(Note { form, ruling: mark.ruling, text: note(case, earlier, entry, form, mark) })
+    notes.push(Note {
+      form,
+      ruling: mark.ruling,
+      text: note(case, forms, earlier, entry, form, mark),
+    })
   }
 
   Minute {
@@ -52,13 +57,14 @@ fn press_minute(case: Case, earlier: [Entry], entry: Entry) -> Minute {
   }
 }
 
-fn note(case: Case, earlier: [Entry], entry: Entry, form: Size, mark: Mark) -> Text {
+fn note(case: Case, forms: [Form], earlier: [Entry], entry: Entry, form: Size, mark: Mark) -> Text {
   match mark.ruling {
     :approved if earlier.any(it => it.marks[form]?.ruling == :approved) =>
       "Approved again. The office has no recollection of the last time."
     :approved => case.forms[form].finding
     :premature => refusal(case, entry, form)
-    :renewed => "Good for another {case.forms[form].hours} hours. {pick(renewal_remarks, earlier.size + form)}"
+    :renewed =>
+      "Good for another {forms[form].hours()} hours. {pick(renewal_remarks, earlier.size + form)}"
     :nothing_to_renew => "There was no valid permit to renew. Its absence has been extended."
     :cancels => "The applicant asked for everything to be canceled. This was dealt with at once."
     :overruled => "This was in a box, and would have been read, had everything not been canceled."

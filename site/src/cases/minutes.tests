@@ -65,7 +65,7 @@ test "a red box is minuted with the marks that it overruled, and a canceled perm
 
 test "a renewal moves the expiry, which is minuted at its new time" {
   found = minutes_of([press(0, 100, 300), press(4, 330, 300), press(10, 2000, 1500)])
-  expect found[1].notes[0].text.starts_with("Good for another 18 hours.")
+  expect found[1].notes[0].text.starts_with("Good for another 5 hours.")
   expect found[1].notes[1].text.starts_with("There was no valid permit to renew.")
   expect found[2..].map(it => "{timestamp(it.time)}: {it.heading}")
     == ["Monday 9:00 pm: Permit A expired", "Monday 10:00 pm: Press 3, through 0 sheets"]

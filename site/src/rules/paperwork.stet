@@ -1,8 +1,16 @@
+import ./office_time { hour }
 import ./sheet { Sheet }
 
 // A form is known by its place in the paperwork. `needs` has the places of its prerequisites, and
 // `lifetime` is how long its permit lasts.
 pub data Form { sheet: Sheet, needs: List<Size>, lifetime: Int } where lifetime > 0
+
+// The lifetime as it's printed. The dealer gives only whole hours.
+pub fn Form.hours(self) -> Int {
+  claim if @lifetime % hour == 0 { result * hour == @lifetime }
+
+  @lifetime / hour
+}
 
 // The forms are stacked with the first on top. The last is the permit that the applicant came for.
 // `ink` is how many times the stamp can be pressed.

@@ -98,7 +98,7 @@ view Sheets() {
       <Paper
         index={index}
         wording={game.case.forms[index]}
-        layout={layout}
+        form={game.forms[index]}
         entries={scene.application.entries}
         inked={game.application.entries.size}
       />

@@ -116,7 +116,7 @@ view Exhibits() {
           <Paper
             index={index}
             wording={game.case.forms[index]}
-            layout={layout}
+            form={form}
             entries={game.application.entries}
             inked={game.application.entries.size}
           />

@@ -3,6 +3,7 @@ import ../cases/case { Wording, letter }
 import ../rules/application { Entry }
 import ../rules/geometry { Point, Rect }
 import ../rules/layout { Field, Layout }
+import ../rules/paperwork { Form }
 import ../rules/sheet { stamp_radius }
 import ./wrap { wrap }
 
@@ -14,14 +15,16 @@ pub fn title_lines(title: Str, layout: Layout) -> List<Text> {
 }
 
 // Any entries after the first `inked` are in pencil.
-pub view Paper(index: Size, wording: Wording, layout: Layout, entries: [Entry], inked: Size) {
+pub view Paper(index: Size, wording: Wording, form: Form, entries: [Entry], inked: Size) {
+  layout = form.sheet.layout
+
   <g class="paper tint-{index}">
     <rect class="stock" width={layout.width} height={layout.height} rx="6"/>
     <line class="perforation" x1="8" y1="12" x2={layout.width - 8} y2="12"/>
     <rect class="letter-plate" x="25" y="30" width="72" height="72" rx="8"/>
     <text class="form-letter" x="61" y="86">{letter(index)}</text>
-    <text class="terms" x="115" y="60">{needs_line(wording.needs)}</text>
-    <text class="terms" x="115" y="97">"Lasts {wording.hours} hours"</text>
+    <text class="terms" x="115" y="60">{needs_line(form.needs)}</text>
+    <text class="terms" x="115" y="97">"Lasts {form.hours()} hours"</text>
     for row, line in title_lines(wording.title, layout) key row {
       <text class="form-title" x="25" y={160 + row * 52}>{line}</text>
     }
