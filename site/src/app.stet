@@ -1,5 +1,6 @@
 import icons { Icon }
 import site
+import widgets/toasts
 import ./game
 import ./hand
 import ./keyboard
@@ -85,5 +86,6 @@ view Page() {
     }
     if game.overlay == :cabinet { <Cabinet/> }
     if game.overlay == :guidance { <Guidance/> }
+    <toasts.ToastList/>
   </div>
 }

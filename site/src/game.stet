@@ -1,19 +1,27 @@
 // The case on the desk, and the office clock that moves its sheets.
 import router
+import widgets/toasts
 import ./cases/cases { cases }
+import ./cases/remarks
 import ./pencil
 import ./progress
 import ./rules/attempt { Attempt }
 import ./rules/dealer
 import ./rules/geometry { Point }
+import ./rules/office { Office, Strictness }
 import ./rules/office_time { hour }
 import ./rules/sheet { Press }
 import ./sound
 
 const seeds = 1_000_000
 
+// Where the clerk can finish one of a case's desks, it can finish about nine in ten or more.
+const tries_for_a_desk = 20
+
 pub var case_index = case_in_address() else progress.next_case()
-pub var attempt = fresh_attempt(@case_index, seed_in_address() else cases[@case_index].first_seed)
+var seed = seed_in_address() else cases[@case_index].first_seed
+pub var office = office_in_address(usual_office(@case_index, @seed))
+pub var attempt = Attempt(@office.deal)
 
 // The time that the desk is drawn at.
 pub var now = 0
@@ -42,9 +50,10 @@ pub live application = @attempt.application
 pub live forms = @attempt.deal.paperwork.forms
 
 // The page prints some terms from the case, and the rules go by the deal's, so they have to agree.
-tested claim @attempt.deal.paperwork.ink == @case.ink
+tested claim @attempt.deal == @office.deal
+  and @attempt.deal.paperwork.ink == @case.ink
   and @forms.map(form => (form.needs, form.lifetime))
-    == @case.forms.map(form => (form.needs, form.hours * hour))
+    == @case.forms.map(form => (form.needs, (form.hours - @office.strictness) * hour))
 
 fn case_in_address() -> Int? {
   number = try router.query("case")?.to_int()
@@ -53,34 +62,69 @@ fn case_in_address() -> Int? {
 
 fn seed_in_address() -> Int? { router.query("desk")?.to_int() }
 
-fn fresh_attempt(index: Int, seed: Int) -> Attempt {
-  Attempt(dealer.deal(cases[index].recipe(), seed) else panic("no workable paperwork was found"))
+fn strictness_in_address() -> Strictness? { Strictness.of(try router.query("strict")?.to_int()) }
+
+fn office_in_address(usual: Office) -> Office {
+  usual.at(strictness_in_address() else 0) else usual
 }
 
-pub fn open_case(index: Int) { lay_desk(index, cases[index].first_seed) }
+// The usual office's address has no `strict`, so one that couldn't be used is taken out.
+task tidy_address {
+  if @office.strictness > 0 or router.query("strict") is none { return }
+  if strictness_in_address() is some(asked) and asked > 0 {
+    toasts.show(remarks.too_strict(asked), duration: 10s)
+  }
 
-// The same forms on new tracks.
-pub fn deal_again() { lay_desk(@case_index, Random.below(seeds)) }
+  write_address()
+}
 
 // The address names the desk, so that a reload keeps it and a friend can be sent it.
-fn lay_desk(index: Int, seed: Int) {
-  @case_index = index
-  pencil.clear()
-  begin(fresh_attempt(index, seed))
-  router.replace("?case={index + 1}&desk={seed}")
+fn write_address() {
+  if @office.strictness == 0 {
+    router.replace("?case={@case_index + 1}&desk={@seed}")
+  } else {
+    router.replace("?case={@case_index + 1}&desk={@seed}&strict={@office.strictness}")
+  }
 }
 
-// The same desk again, with clean forms.
-pub fn start_over() { begin(Attempt(@attempt.deal)) }
+fn usual_office(index: Int, seed: Int) -> Office {
+  Office(dealer.deal(cases[index].recipe(), seed) else panic("no workable paperwork was found"))
+}
+
+pub fn open_case(index: Int) {
+  first = cases[index].first_seed
+  lay_desk(index, first, usual_office(index, first))
+}
+
+// The same forms on new tracks, which the clerk can finish at the same strictness.
+pub fn deal_again() {
+  for _ in 0..tries_for_a_desk {
+    drawn = Random.below(seeds)
+    found = usual_office(@case_index, drawn).at(@office.strictness) else continue
+    return lay_desk(@case_index, drawn, found)
+  }
+
+  panic("no workable paperwork was found at this strictness")
+}
+
+fn lay_desk(index: Int, new_seed: Int, take laid: Office) {
+  @case_index = index
+  @seed = new_seed
+  @office = laid
+  pencil.clear()
+  start_over()
+  write_address()
+}
 
 pub fn demonstrate() {
   start_over()
   @is_demonstrating = true
 }
 
-fn begin(take fresh: Attempt) {
+// The same desk again, with clean forms.
+pub fn start_over() {
   pencil.leave()
-  @attempt = fresh
+  @attempt = Attempt(@office.deal)
   @now = 0
   @is_reading_file = false
   @overlay = none

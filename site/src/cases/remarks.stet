@@ -1,5 +1,6 @@
 // The short things that the office says while a case is being played.
 import ../rules/application { Application, Entry }
+import ../rules/office { Strictness }
 import ../rules/office_time { hour }
 import ../rules/permit { Ruling }
 import ./case { letter }
@@ -48,6 +49,12 @@ pub fn summary(entry: Entry) -> Text {
 
 fn sentence(verb: Str, forms: [Size], reason: Str) -> Text? {
   if forms.is_empty() { none } else { "{verb} {listed(forms)}{reason}." }
+}
+
+pub fn stricter(hours: Strictness) -> Text { "{hours.with_noun("hour", "hours")} stricter" }
+
+pub fn too_strict(hours: Strictness) -> Text {
+  "The clerk can’t find a way through this desk {stricter(hours)}, so this is the usual office."
 }
 
 // Where one permit stands.

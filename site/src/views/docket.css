@@ -11,6 +11,7 @@
 header { display: flex; align-items: center; justify-content: space-between; }
 h2 { margin: 0; font: 700 1.7rem/1.1 var(--font-heading); }
 .case-number { margin: 0; font: 700 0.8rem var(--font-typed); text-transform: uppercase; color: #6b6052; }
+.strictness { margin: 0; font: 700 0.85rem/1.15 var(--font-typed); color: var(--cancel); }
 .story { margin: 0; font: italic 0.97rem/1.35 var(--font-heading); }
 
 /* It's just wide enough for "Wednesday", so the time goes on a line of its own. */

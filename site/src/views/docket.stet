@@ -18,6 +18,9 @@ pub view Docket() {
       <p class="time-of-day">{timestamp(scene.time)}</p>
       <OfficeClock/>
     </header>
+    if game.office.strictness > 0 {
+      <p class="strictness">"This office is {remarks.stricter(game.office.strictness)}."</p>
+    }
     <p class="story">{game.case.story}</p>
     <Ink/>
     <ol class="permits">

@@ -29,6 +29,7 @@ h3 { margin: 0 0 14px; font: 700 1rem var(--font-typed); letter-spacing: 0.08em;
 
 .decision { display: grid; grid-template-columns: 1fr 250px; gap: 18px 28px; }
 .letterhead { margin: 0; font: 700 0.85rem var(--font-typed); text-transform: uppercase; }
+.strictness { margin: 4px 0 0; font: 700 0.95rem var(--font-typed); color: var(--cancel); }
 
 h2 {
   width: fit-content;

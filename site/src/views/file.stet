@@ -3,6 +3,7 @@ import icons { Icon }
 import ../cases/case { letter }
 import ../cases/cases { cases }
 import ../cases/minutes { Minute, minutes, timestamp, verdict }
+import ../cases/remarks
 import ../game
 import ./paper { Paper }
 import ./seals { SealRow }
@@ -33,6 +34,9 @@ view Decision() {
   <section class="leaf decision">
     <div>
       <p class="letterhead">"Office of Permits, Permits Division"</p>
+      if game.office.strictness > 0 {
+        <p class="strictness">"The office was {remarks.stricter(game.office.strictness)}."</p>
+      }
       <h2 class.granted={@is_granted} tabindex="-1" autofocus>
         if @is_granted { "Granted" } else { "Refused" }
       </h2>
