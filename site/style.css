@@ -64,6 +64,29 @@ body { background: var(--wall); }
 dialog { background: var(--cream); color: var(--ink); }
 dialog h2 { font: 700 1.6rem var(--font-heading); }
 
+/* A dialog's list of cases or of offices. */
+.drawers { display: grid; gap: 8px; margin: 16px 0; padding: 0; list-style: none; }
+.drawers li { margin: 0; }
+
+.drawer {
+  display: grid;
+  align-items: center;
+  width: 100%;
+  padding: 8px 14px;
+  border: 1px solid #0003;
+  border-radius: 4px;
+  background: #fffdf5;
+  text-align: left;
+}
+
+.drawer:enabled:hover { background: #fbec9a; }
+.drawer[aria-current] { box-shadow: inset 5px 0 var(--stamp-ink); }
+.drawer b { font: 700 1.2rem var(--font-heading); }
+.drawer small { grid-row: 2; }
+
+/* It says why it can't be chosen, so it has to stay legible. */
+.drawer:disabled { border-style: dashed; background: none; color: #6b6052; opacity: 1; }
+
 .counter { display: grid; grid-template-columns: minmax(0, 1fr) 336px; gap: 20px; align-items: start; }
 .timeline { margin-top: 10px; }
 .papers { display: grid; grid-template-columns: minmax(0, 1fr); gap: 8px; align-items: start; }

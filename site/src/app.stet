@@ -13,6 +13,7 @@ import ./views/desk { Desk }
 import ./views/docket { Docket }
 import ./views/file { CaseFile }
 import ./views/guidance { Guidance }
+import ./views/offices { Offices }
 import ./views/plan { Plan }
 import ./views/remark { Remark }
 import ./views/timeline { Timeline }
@@ -86,6 +87,7 @@ view Page() {
     }
     if game.overlay == :cabinet { <Cabinet/> }
     if game.overlay == :guidance { <Guidance/> }
+    if game.overlay == :offices { <Offices/> }
     <toasts.ToastList/>
   </div>
 }

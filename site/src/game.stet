@@ -32,7 +32,7 @@ pub var is_reading_file = false
 pub var is_demonstrating = false
 
 // Whatever is open over the desk, which stops the clock.
-pub type Overlay = cabinet | guidance
+pub type Overlay = cabinet | guidance | offices
 pub var overlay: Overlay? = none
 
 pub table Pace | label: Str | speed: F64 {
@@ -112,6 +112,15 @@ fn lay_desk(index: Int, new_seed: Int, take laid: Office) {
   @seed = new_seed
   @office = laid
   pencil.clear()
+  start_over()
+  write_address()
+}
+
+// The same desk and the same pencil presses, with other times on the permits.
+pub fn ask_for(strictness: Strictness) {
+  @overlay = none
+  if strictness == @office.strictness { return }
+  @office = @office.at(strictness) else return
   start_over()
   write_address()
 }

@@ -15,6 +15,7 @@ test "a double click on a case opens it with all its ink" {
 table Cover | button: Str {
   cabinet   | "Close"
   guidance  | "Understood"
+  offices   | "Close"
   file      | "Apply again"
 }
 
@@ -23,6 +24,7 @@ fn uncover_desk(tab: BrowserTab, cover: Cover, is_finger: Bool) -> (Int, Int) {
   match cover {
     :cabinet => tab.press("c")
     :guidance => tab.press("?")
+    :offices => tab.press("s")
     :file => {
       for _ in 0..4 {
         tab.press("space")

@@ -15,6 +15,7 @@ pub type Shortcut =
   | demonstration
   | start_over
   | new_desk
+  | offices
   | cabinet
   | guidance
 
@@ -32,6 +33,7 @@ pub const commands: List<Command<Shortcut>> = [
   Command { id: :demonstration, label: "Watch the clerk", keys: "v" },
   Command { id: :start_over, label: "Start over", keys: "r" },
   Command { id: :new_desk, label: "New desk", keys: "n" },
+  Command { id: :offices, label: "Strictness", keys: "s" },
   Command { id: :cabinet, label: "Cases", keys: "c" },
   Command { id: :guidance, label: "How to play", keys: "?" },
 ]
@@ -63,6 +65,7 @@ fn run(shortcut: Shortcut) {
     :demonstration => game.demonstrate()
     :start_over => game.start_over()
     :new_desk => game.deal_again()
+    :offices => game.show(:offices)
     :cabinet => game.show(:cabinet)
     :guidance => game.show(:guidance)
   }

@@ -141,3 +141,22 @@ pub fn wait_until(tab: BrowserTab, time: Int) {
 pub fn outcomes(tab: BrowserTab) -> List<Text> { tab.texts(css(".plan .outcome")) }
 
 pub fn verdict(tab: BrowserTab) -> Text { tab.texts(css(".plan-verdict")).join("") }
+
+// The hours that are printed on the forms, from A on.
+pub fn hours(tab: BrowserTab) -> List<Int> {
+  List.filled_by(tab.count(css(".paper")), form => {
+    terms = tab.texts(css(".form-{form} .terms"))[1]
+    terms.strip_prefix("Lasts ")?.strip_suffix(" hours")?.to_int() else panic("no hours: {terms}")
+  })
+}
+
+pub fn corners(tab: BrowserTab) -> List<(Int, Int)> {
+  List.filled_by(tab.count(css(".sheet")), form => offset(tab, ".sheet.form-{form}"))
+}
+
+pub fn play(tab: BrowserTab, presses: [(Int, (Int, Int))]) {
+  for (time, point) in presses {
+    wait_until(tab, time)
+    stamp_at(tab, point)
+  }
+}

@@ -1,35 +1,16 @@
 // Playing in a stricter office.
 import test_tabs { BrowserTab, becomes_true, css, open_tab, wait }
 import ./playing {
-  first_deal, follow_plan, go_to, offset, open_by_quarters, open_office, pm, shed_plan, stamp_at,
-  wait_until,
+  corners, first_deal, follow_plan, go_to, hours, play, open_by_quarters, open_office, pm,
+  shed_plan, stamp_at, wait_until,
 }
 import ./rules/office { Office }
 
 with test_tabs
 
-// The hours that are printed on the forms, from A on.
-fn hours(tab: BrowserTab) -> List<Int> {
-  List.filled_by(tab.count(css(".paper")), form => {
-    terms = tab.texts(css(".form-{form} .terms"))[1]
-    terms.strip_prefix("Lasts ")?.strip_suffix(" hours")?.to_int() else panic("no hours: {terms}")
-  })
-}
-
-fn corners(tab: BrowserTab) -> List<(Int, Int)> {
-  List.filled_by(tab.count(css(".sheet")), form => offset(tab, ".sheet.form-{form}"))
-}
-
 fn standing_of_a(tab: BrowserTab) -> Text { tab.texts(css(".standing"))[0] }
 
 fn strictness(tab: BrowserTab) -> List<Text> { tab.texts(css(".strictness")) }
-
-fn play(tab: BrowserTab, presses: [(Int, (Int, Int))]) {
-  for (time, point) in presses {
-    wait_until(tab, time)
-    stamp_at(tab, point)
-  }
-}
 
 test "in case 2, A runs out at 11:30 pm when it's 3 hours stricter, in play and in pencil" {
   set_time_limit(120s)

@@ -13,7 +13,7 @@ pub view Cabinet() {
     on.pointerdown={hand.note_click_elsewhere(event)}
   >
     <h2>"The filing cabinet"</h2>
-    <ol>
+    <ol class="drawers">
       for index, case in cases key index {
         <li>
           <button

@@ -70,6 +70,7 @@ view Decision() {
         <Icon name={icons.rotate_ccw}/>"Apply again"
       </button>
       <button on.click={game.deal_again()}><Icon name={icons.shuffle}/>"New desk"</button>
+      <button on.click={game.show(:offices)}><Icon name={icons.hourglass}/>"Strictness"</button>
       <button class="ghost end" on.click={Window.print()}>
         <Icon name={icons.printer}/>"Print"
       </button>
