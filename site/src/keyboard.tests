@@ -122,6 +122,13 @@ test "How to play explains the pencil" {
   expect tab.is_visible("Planning in pencil") and tab.has_text(css("dialog"), "step the timeline")
 }
 
+test "How to play explains a stricter office" {
+  tab = open_office("/")
+  tab.click("How to play")
+  expect tab.is_visible("A stricter office")
+    and tab.has_text(css("dialog"), "hours off every permit")
+}
+
 test "How to play fits a laptop's screen, down to its button" {
   tab = open_office("/")
   tab.resize(1366, 700)

@@ -52,6 +52,11 @@ pub view Guidance() {
           "Its spot is your plan’s room: you can be that far off, and a quarter of an hour early or "
           "late, and still win. A mere dot promises nothing. Starting over keeps the plan."
         </p>
+        <h3>"A stricter office"</h3>
+        <p>
+          "“Strictness” starts you over at the same desk, with 1, 2 or 3 hours off every permit, if "
+          "the clerk can still finish it."
+        </p>
       </div>
     </div>
     <shortcuts.Sheet class="keys" commands={keyboard.commands}/>
