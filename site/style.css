@@ -61,6 +61,7 @@ body { background: var(--wall); }
 .masthead .plan-button:enabled { box-shadow: inset 0 0 0 1px #f7f0df80; }
 .masthead .plan-button[aria-pressed="true"] { background: var(--graph-paper); color: var(--graphite); }
 
+.toast { background: #fbec9a; color: var(--ink); }
 dialog { background: var(--cream); color: var(--ink); }
 dialog h2 { font: 700 1.6rem var(--font-heading); }
 
@@ -70,6 +71,7 @@ dialog h2 { font: 700 1.6rem var(--font-heading); }
 
 .drawer {
   display: grid;
+  grid-template-columns: 1fr auto;
   align-items: center;
   width: 100%;
   padding: 8px 14px;

@@ -1,2 +1,1 @@
-.drawer { grid-template-columns: 1fr auto; }
 .drawer :global(.seals) { grid-row: span 2; font-size: 1.6rem; }

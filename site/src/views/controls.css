@@ -18,7 +18,7 @@
   .controls > button { min-height: 28px; padding-block: 0; }
 }
 
-/* Beside the desk, there's no height to spare for another row. */
-@media (min-width: 641px) {
+/* On a laptop, there's no height to spare for another row. */
+@media (min-width: 641px) and (pointer: fine) {
   .controls > .afresh { grid-column: span 2; padding-inline: 2px; }
 }

@@ -41,7 +41,7 @@ view Choice(strictness: Strictness) {
         if @office is some(office) {
           "The clerk does it in {office.deal.plan.size}."
         } else {
-          "Not at this desk. The clerk can’t find a way through."
+          "The clerk can’t find a way."
         }
       </small>
     </button>

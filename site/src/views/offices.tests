@@ -129,7 +129,7 @@ test "an office where the clerk finds no way can't be chosen, and looking change
     "2 hours stricter",
     "The clerk does it in 5.",
     "3 hours stricter",
-    "Not at this desk. The clerk can’t find a way through.",
+    "The clerk can’t find a way.",
   ]
   expect tab.is_disabled(css(choice(3))) and tab.count(css("dialog :disabled")) == 1
   wait(1s)
@@ -155,4 +155,15 @@ test "the biggest case still fits a small phone's width and a laptop's height" {
   docket = tab.bounding_box(css(".docket"))
   expect docket.y + docket.height <= 700.0
   expect not tab.overflows_horizontally(css(".controls button"))
+}
+
+test "all four offices show on a phone, held either way" {
+  set_time_limit(120s)
+  (width, height) = each((320, 568), (844, 390), (640, 360))
+  tab = open_office("/?case=6")
+  tab.resize(width, height)
+  tab.tap("Strictness")
+  for box in tab.bounding_boxes(css(".drawer")) {
+    expect box.y >= 0.0 and box.y + box.height <= F64(height)
+  }
 }
