@@ -73,7 +73,11 @@ pub fn deal_as_laid(paperwork: Paperwork) -> Deal? {
 
   plan = try clerk.find_plan(Application(paperwork), 0, :tight)
   found = try Deal.of(paperwork, plan)
-  if is_sound(Application(found.paperwork), found.plan, :tight) { with_more_room(found) } else { none }
+  if is_sound(Application(found.paperwork), found.plan, :tight) {
+    with_more_room(found)
+  } else {
+    none
+  }
 }
 
 // Tight room alone decides which desk is dealt and how many presses it takes, since an address has

@@ -25,9 +25,15 @@ pub view Controls() {
       <Icon name={icons.concierge_bell}/>"Ask the clerk"
     </button>
     <button on.click={game.demonstrate()}><Icon name={icons.eye}/>"Watch the clerk"</button>
-    <button class="afresh" on.click={game.start_over()}><Icon name={icons.rotate_ccw}/>"Start over"</button>
-    <button class="afresh" on.click={game.deal_again()}><Icon name={icons.shuffle}/>"New desk"</button>
-    <button class="afresh offices" on.click={game.show(:offices)}><Icon name={icons.hourglass}/>"Strictness"</button>
+    <button class="afresh" on.click={game.start_over()}>
+      <Icon name={icons.rotate_ccw}/>"Start over"
+    </button>
+    <button class="afresh" on.click={game.deal_again()}>
+      <Icon name={icons.shuffle}/>"New desk"
+    </button>
+    <button class="afresh offices" on.click={game.show(:offices)}>
+      <Icon name={icons.hourglass}/>"Strictness"
+    </button>
   </div>
 }
 
