@@ -5,6 +5,7 @@ import test_tabs
 import ../playing { offset, open_office }
 import ../rules/deal { Deal }
 import ../rules/dealer
+import ../rules/office { Office }
 import ./cases { cases }
 
 // Cases are numbered from 1, as they are in an address.
@@ -68,6 +69,30 @@ test "so are each case's first desk, and desks with large or negative numbers" {
     Int.max_value(),
   ]
   expect fingerprint(case, desks) == recorded
+}
+
+// For each desk, the clerk's count when it's 1, 2 and 3 hours stricter, or a dash for no way.
+fn strict_counts(case: Int) -> Text {
+  List
+    .filled_by(16, desk => {
+      usual = Office(desk_at(case, desk))
+      [1, 2, 3].map(hours => usual.at(hours).map(it => "{it.deal.plan.size}") else "-").join("")
+    })
+    .join(" ")
+}
+
+test "the desks numbered 0 to 15 can be had at the same strictnesses, with the same counts" {
+  set_time_limit(120s)
+  (case, recorded) = each(
+    (1, "333 333 333 333 333 333 333 333 333 333 333 333 333 333 333 333"),
+    (2, "333 333 333 333 333 333 333 333 333 333 333 333 333 333 333 333"),
+    (3, "455 455 445 445 445 445 444 445 455 445 445 445 445 445 455 445"),
+    (4, "566 555 556 566 566 556 566 556 556 566 56- 566 556 555 56- 556"),
+    (5, "456 444 456 444 455 45- 455 456 455 445 445 445 456 456 445 455"),
+    (6, "44- 45- 45- 55- 44- 45- 55- 45- 45- 45- 45- 45- 45- 45- 45- 45-"),
+  )
+
+  expect strict_counts(case) == recorded
 }
 
 test "case 1, desk 142 and case 4, desk 85 have the same sheets on the same tracks" {
