@@ -1,0 +1,191 @@
+// The stamp is all that a player has to aim by, since the pointer is hidden over the desk.
+import test_tabs { BrowserTab, becomes_true, css, wait }
+import ./playing { desk, impressions, offset, open_by_quarters, pm, wait_until }
+
+with test_tabs
+
+// A place in the window.
+data Pixel { x: F64, y: F64 }
+
+fn open_window(address: Str, width: Int = 1440, height: Int = 800) -> BrowserTab {
+  tab = open_by_quarters(address)
+  tab.resize(width, height)
+  tab
+}
+
+fn middle_of(tab: BrowserTab, target: Str) -> Pixel {
+  box = tab.bounding_box(target)
+  Pixel { x: box.x + box.width / 2.0, y: box.y + box.height / 2.0 }
+}
+
+fn pixel_at(tab: BrowserTab, point: (Int, Int)) -> Pixel {
+  surface = tab.bounding_box(css(desk))
+  scale = surface.width / 2400.0
+  Pixel { x: surface.x + F64(point.0) * scale, y: surface.y + F64(point.1) * scale }
+}
+
+// It may be over anything, and while a dialog is open, it's over that or its backdrop.
+fn move_mouse(tab: BrowserTab, to: Pixel) {
+  target = css(if tab.count(css("dialog")) > 0 { "dialog" } else { ".office" })
+  box = tab.bounding_box(target)
+  tab.point_at(target, to.x - box.x, to.y - box.y)
+}
+
+fn point_mouse(tab: BrowserTab, point: (Int, Int)) -> Pixel {
+  tab.point_at(css(desk), F64(point.0), F64(point.1))
+  pixel_at(tab, point)
+}
+
+fn stamp(tab: BrowserTab) -> (Int, Int) { offset(tab, ".stamp") }
+
+fn is_stamp_under(tab: BrowserTab, mouse: Pixel) -> Bool {
+  dot = middle_of(tab, css(".sight .dot"))
+  (dot.x - mouse.x).abs() <= 1.0 and (dot.y - mouse.y).abs() <= 1.0
+}
+
+// Where the marks of the latest press lie on the desk, whether it's real or in pencil.
+fn latest_marks(tab: BrowserTab) -> List<(Int, Int)> {
+  latest = "{tab.count(css(".drops .spent"))}"
+  var points = List<(Int, Int)>()
+  for form, marks in impressions(tab) {
+    (left, top) = offset(tab, ".sheet.form-{form}")
+    for (serial, (x, y)) in marks {
+      if serial == latest { points.push((left + x, top + y)) }
+    }
+  }
+
+  if tab.texts(css(".blotter .serial")).last() == latest {
+    points.push(offset(tab, ".blotter .impression:last-child"))
+  }
+
+  points
+}
+
+// Clicks without moving the mouse, and expects a press just where the stamp was shown.
+fn expect_true_click(tab: BrowserTab) {
+  (shown, spent) = (stamp(tab), tab.count(css(".drops .spent")))
+  tab.pointer_down()
+  tab.pointer_up()
+  expect tab.count(css(".drops .spent")) == spent + 1
+  marks = latest_marks(tab)
+  expect not marks.is_empty() and marks.all(mark => mark == shown)
+}
+
+fn steer(tab: BrowserTab, key: Str) {
+  tab.key_down(key)
+  wait(300ms)
+  tab.key_up(key)
+}
+
+fn use_up_ink(tab: BrowserTab) {
+  while tab.count(css(".file")) == 0 {
+    tab.press("space")
+    wait(300ms)
+  }
+
+  // The file slides into its place.
+  wait(1s)
+}
+
+test "after leaving the pencil with the mouse still, a click does what the stamp foretold" {
+  set_time_limit(120s)
+  (width, height) = each((1440, 800), (1920, 950), (1366, 650), (1100, 800))
+  tab = open_window("/?case=1&desk=10", width, height)
+  tab.press("l")
+  for _ in 0..15 { tab.press(".") }
+  mouse = point_mouse(tab, (783, 487))
+  tab.press("escape")
+  expect is_stamp_under(tab, mouse)
+  tab.press("p")
+  wait_until(tab, pm(3, 45))
+  (is_good, is_ruinous) = (tab.count(css(".sight.good")) > 0, tab.count(css(".sight.ruinous")) > 0)
+  expect_true_click(tab)
+  expect tab.has_text(css(".remark"), "Approved A.") == is_good
+  expect tab.has_text(css(".remark"), "red box") == is_ruinous
+  if width == 1100 { expect is_good }
+}
+
+type Shift = into_pencil | new_desk | clerks_turn | applying_again | scrolling
+
+// Leaves the mouse still while the desk shifts or comes back, and returns where the mouse is.
+fn shift_desk(tab: BrowserTab, shift: Shift) -> Pixel {
+  mouse = point_mouse(tab, (783, 487))
+  match shift {
+    :into_pencil => tab.press("l")
+    :new_desk | :clerks_turn => {
+      tab.press("l")
+      expect_true_click(tab)
+      tab.press(if shift == :new_desk { "n" } else { "v" })
+      expect becomes_true(30s, () => tab.count(css(".notice")) == 0)
+    }
+    :applying_again => {
+      use_up_ink(tab)
+      button = middle_of(tab, "Apply again")
+      tab.click("Apply again")
+      wait(1s)
+      return button
+    }
+    :scrolling => {
+      top = tab.bounding_box(css(desk)).y
+      tab.point_at(css(desk), 1200.0, 900.0)
+      middle = pixel_at(tab, (1200, 900))
+      tab.scroll_by(css(desk), 0.0, 100.0)
+      wait(200ms)
+      expect tab.bounding_box(css(desk)).y < top - 10.0
+      return middle
+    }
+  }
+
+  mouse
+}
+
+test "once the desk has shifted under a still mouse, a click is true and a nudge is a nudge" {
+  set_time_limit(240s)
+  shift = Shift.all[each(0..Shift.all.size)]
+  tab = if shift == :scrolling { open_window("/?case=6", 1366, 650) } else { open_window("/") }
+  mouse = shift_desk(tab, shift)
+  expect is_stamp_under(tab, mouse)
+  if each(true, false) { return expect_true_click(tab) }
+  before = stamp(tab)
+  move_mouse(tab, Pixel { ..mouse, x: mouse.x + 1.0 })
+  expect 0 < stamp(tab).0 - before.0 < 10 and (stamp(tab).1 - before.1).abs() < 10
+}
+
+test "after a dialog the stamp is under the mouse, and a click is true then or after a reload" {
+  set_time_limit(120s)
+  tab = open_window("/")
+  _ = point_mouse(tab, (300, 300))
+  tab.press("?")
+  mouse = pixel_at(tab, (200, 1500))
+  move_mouse(tab, mouse)
+  tab.press("escape")
+  expect is_stamp_under(tab, mouse)
+  expect_true_click(tab)
+  tab.reload()
+  expect_true_click(tab)
+
+  // The click has told the page where the mouse is.
+  wait(200ms)
+  expect is_stamp_under(tab, mouse)
+}
+
+test "a stamp that's been steered stays until the mouse moves, and a finger presses where it is" {
+  set_time_limit(120s)
+  tab = open_window("/")
+  mouse = point_mouse(tab, (1200, 900))
+  steer(tab, "left")
+  steered = stamp(tab)
+  expect steered.0 < 1150
+  for key in ["l", "escape", "p"] { tab.press(key) }
+  wait(100ms)
+  expect stamp(tab) == steered
+  expect_true_click(tab)
+  wait(600ms)
+  expect stamp(tab) == steered
+  moved = Pixel { ..mouse, y: mouse.y + 1.0 }
+  move_mouse(tab, moved)
+  expect is_stamp_under(tab, moved)
+  tab.finger_down(css(desk), 600.0, 600.0)
+  tab.finger_up()
+  expect tab.count(css(".drops .spent")) == 2 and latest_marks(tab).first() == (600, 600)
+}
