@@ -1,4 +1,5 @@
 // The stamp is all that a player has to aim by, since the pointer is hidden over the desk.
+import random
 import test_tabs { BrowserTab, becomes_true, css, wait }
 import ./playing { desk, impressions, offset, open_by_quarters, pm, wait_until }
 
@@ -188,4 +189,72 @@ test "a stamp that's been steered stays until the mouse moves, and a finger pres
   tab.finger_down(css(desk), 600.0, 600.0)
   tab.finger_up()
   expect tab.count(css(".drops .spent")) == 2 and latest_marks(tab).first() == (600, 600)
+}
+
+const keys: List<Text> = ["l", "l", "escape", "escape", "p", "n", "r", "v", "?", "x", "."]
+const windows: List<(Int, Int)> = [(1440, 800), (1366, 650), (1920, 950), (844, 390), (700, 1000)]
+
+fn is_over_desk(tab: BrowserTab, mouse: Pixel) -> Bool {
+  surface = tab.bounding_box(css(desk))
+  surface.x < mouse.x < surface.x + surface.width
+    and surface.y < mouse.y < surface.y + surface.height
+}
+
+// It may only resume, or find the stamp re-inking. Returns whether it was a press.
+fn click_is_true_if_a_press(tab: BrowserTab) -> Bool {
+  (shown, spent) = (stamp(tab), tab.count(css(".drops .spent")))
+  tab.pointer_down()
+  tab.pointer_up()
+  if tab.count(css(".cross.chosen")) > 0 {
+    expect offset(tab, ".cross.chosen") == shown
+    return true
+  }
+
+  if tab.count(css(".drops .spent")) == spent { return false }
+  expect latest_marks(tab).first() == shown
+  true
+}
+
+test "whatever is done, the stamp is under the mouse or where it was steered, and clicks are true" {
+  set_time_limit(240s)
+  var draws = random.new(each(1, 2, 3, 4))
+  tab = open_window("/")
+  var mouse = point_mouse(tab, (1200, 900)), window = (1440, 800)
+  var steered_to: (Int, Int)? = none, presses = 0
+  for _ in 0..60 {
+    has_stamp = tab.count(css("dialog, .file, .watching")) == 0
+    match draws.below(10) {
+      0 | 1 => {
+        mouse = Pixel {
+          x: F64(window.0 * (15 + draws.below(50)) / 100),
+          y: F64(window.1 * (5 + draws.below(90)) / 100),
+        }
+
+        move_mouse(tab, mouse)
+        steered_to = none
+      }
+      2 if has_stamp => {
+        steer(tab, if draws.below(2) == 0 { "left" } else { "down" })
+        steered_to = stamp(tab)
+      }
+      3 => {
+        window = windows[draws.below(windows.size)]
+        tab.resize(window.0, window.1)
+      }
+      4 | 5 if has_stamp and is_over_desk(tab, mouse) => {
+        if click_is_true_if_a_press(tab) { presses += 1 }
+      }
+      else => tab.press(keys[draws.below(keys.size)])
+    }
+
+    wait(200ms)
+    if tab.count(css("dialog, .file, .watching")) > 0 { continue }
+    if steered_to is some(point) {
+      expect stamp(tab) == point
+    } else if is_over_desk(tab, mouse) {
+      expect is_stamp_under(tab, mouse)
+    }
+  }
+
+  expect presses > 0
 }
