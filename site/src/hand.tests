@@ -1,5 +1,5 @@
 import test_tabs { BrowserTab, css, wait }
-import ./playing { open_office, stamp_at }
+import ./playing { open_office, stamp_at, time_of_day }
 
 with test_tabs
 
@@ -86,4 +86,30 @@ test "a double click beside a dialog closes it, and doesn't stamp the desk" {
   }
 
   expect tab.count(css("dialog")) == 0 and tab.count(css(".drops .spent")) == 0
+}
+
+test "a double click or tap on a paused desk only sets it going" {
+  set_time_limit(120s)
+  is_finger = each(false, true)
+  (delay, distance, ink) = each((100ms, 0, 4), (600ms, 0, 3), (100ms, 200, 3))
+  tab = open_office("/?case=2")
+  tab.resize(1440, 800)
+  tab.press("p")
+  touch_desk(tab, (1200, 900), is_finger)
+  wait(delay)
+  touch_desk(tab, (1200 + distance, 900), is_finger)
+  before = time_of_day(tab)
+  wait(500ms)
+  expect tab.texts(css(".ink-left")) == ["Ink for {ink} presses"] and time_of_day(tab) != before
+}
+
+test "a click straight after P stamps, and so does a second Space" {
+  set_time_limit(120s)
+  steps = each("p p click", "p space space", "p space click", "p click space", "p click p p click")
+  tab = open_office("/?case=2")
+  for step in steps.words() {
+    if step == "click" { stamp_at(tab, (1200, 900)) } else { tab.press(step) }
+  }
+
+  expect tab.texts(css(".ink-left")) == ["Ink for 3 presses"]
 }
