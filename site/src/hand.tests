@@ -113,3 +113,39 @@ test "a click straight after P stamps, and so does a second Space" {
 
   expect tab.texts(css(".ink-left")) == ["Ink for 3 presses"]
 }
+
+const keys: List<Text> = ["p", "l", "escape", "?", "h"]
+
+test "whatever state the page is in, a double click costs no more ink than its first half did" {
+  set_time_limit(240s)
+  is_finger = each(false, true)
+  tab = open_office("/?case=2")
+  for first in keys {
+    for second in keys {
+      for key in ["r", first, second] { tab.press(key) }
+      spent = List.filled_by(2, _ => {
+        touch_left_of_desk(tab, is_finger)
+        wait(100ms)
+        tab.count(css(".drops .spent"))
+      })
+
+      expect spent[1] == spent[0]
+      wait(500ms)
+    }
+  }
+}
+
+// This part of the window has the desk in it, or else the backdrop of a dialog.
+fn touch_left_of_desk(tab: BrowserTab, is_finger: Bool) {
+  target = css(if tab.count(css("dialog")) > 0 { "dialog" } else { ".office" })
+  box = tab.bounding_box(target)
+  (x, y) = (120.0 - box.x, 400.0 - box.y)
+  if is_finger {
+    tab.finger_down(target, x, y)
+    tab.finger_up()
+  } else {
+    tab.point_at(target, x, y)
+    tab.pointer_down()
+    tab.pointer_up()
+  }
+}
