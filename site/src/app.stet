@@ -44,7 +44,7 @@ view Page() {
     class.with-plan={pencil.is_on_show and not game.is_reading_file}
     on.keydown={keyboard.key_down(event)}
     on.keyup={hand.release_arrow(event.key)}
-    on.pointerdown={hand.note_click_elsewhere(event)}
+    on.pointerdown={hand.note_click(event)}
   >
     <header class="masthead">
       <h1>"In Triplicate"</h1>

@@ -22,8 +22,8 @@ data Pixel { x: F64, y: F64 }
 
 var held_arrows = Set<Text>()
 
-// The latest click that wasn't on the desk.
-var click_elsewhere: Click? = none
+// The latest click that wasn't on the desk, or that only set it going.
+var first_click: Click? = none
 
 data Click { milliseconds: F64, x: F64, y: F64 }
 
@@ -116,6 +116,7 @@ fn put_under_mouse() {
 pub fn press_at(event: PointerEvent) {
   event.stop_propagation()  // So that the page doesn't take it for a click elsewhere.
   if event.button != 0 or ends_double_click(event) { return }
+  if game.is_paused and not pencil.is_planning { note_click(event) }
   if event.touch or event.pen { follow(event) }
   press()
 }
@@ -125,13 +126,16 @@ fn press() {
 }
 
 // The page calls this, and so does each dialog, since a click never leaves one.
-pub fn note_click_elsewhere(event: PointerEvent) {
-  @click_elsewhere = Click { milliseconds: event.time_stamp, x: event.client_x, y: event.client_y }
+pub fn note_click(event: PointerEvent) {
+  @first_click = Click { milliseconds: event.time_stamp, x: event.client_x, y: event.client_y }
 }
 
-// The first half of a double click can close a dialog or the file, and leave the desk in its place.
+pub fn forget_click() { @first_click = none }
+
+// The first half of a double click can end a pause, or close a dialog or the file and leave the
+// desk in its place.
 fn ends_double_click(event: PointerEvent) -> Bool {
-  first = @click_elsewhere else return false
+  first = @first_click else return false
   event.time_stamp - first.milliseconds <= double_click_milliseconds
     and (event.client_x - first.x).abs() <= double_click_pixels
     and (event.client_y - first.y).abs() <= double_click_pixels

@@ -55,7 +55,10 @@ pub fn key_down(event: KeyEvent) {
 
 fn run(shortcut: Shortcut) {
   match shortcut {
-    :pause => game.toggle_pause()
+    :pause => {
+      hand.forget_click()  // A click straight after this is aimed, and isn't half of a double one.
+      game.toggle_pause()
+    }
     :pace(pace) => game.set_pace(pace)
     :plan => pencil.toggle()
     :step(quarters) => pencil.step(quarters)

@@ -10,7 +10,7 @@ pub view Cabinet() {
   <dialog.Dialog
     aria-label="The filing cabinet"
     on.close={game.show(none)}
-    on.pointerdown={hand.note_click_elsewhere(event)}
+    on.pointerdown={hand.note_click(event)}
   >
     <h2>"The filing cabinet"</h2>
     <ol class="drawers">

@@ -10,7 +10,7 @@ pub view Guidance() {
     class="guidance"
     aria-label="How to play"
     on.close={game.show(none)}
-    on.pointerdown={hand.note_click_elsewhere(event)}
+    on.pointerdown={hand.note_click(event)}
   >
     <h2 tabindex="-1" autofocus>"Guidance for applicants"</h2>
     <div class="parts">

@@ -9,7 +9,7 @@ pub view Offices() {
   <dialog.Dialog
     aria-label="Strictness of the office"
     on.close={game.show(none)}
-    on.pointerdown={hand.note_click_elsewhere(event)}
+    on.pointerdown={hand.note_click(event)}
   >
     <h2>"How strict an office?"</h2>
     <p>
