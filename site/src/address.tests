@@ -1,4 +1,5 @@
 // What the page makes of the address that it's opened at.
+import random
 import test_tabs { BrowserTab, css, open_tab }
 import ./playing { corners, hours }
 
@@ -39,4 +40,55 @@ test "an address that's both damaged and too strict gets both reasons" {
   tab = open_tab("/?case=6&desk=8.&strict=3")
   expect tab.address() == "/?case=6&desk=8" and notices(tab).contains(damaged)
   expect notices(tab).contains("can’t find a way through this desk 3 hours stricter")
+}
+
+// One way to write a part of an address. `used` is what the page should make of it, if anything.
+data Part { written: List<Text>, used: Int? = none, is_good: Bool = false }
+
+// Each is followed or replaced by something that a link can pick up, or is given twice.
+fn ways_to_write(name: Str, good: Int, out_of_range: [Str]) -> List<Part> {
+  bad = ["{good}.", "{good}%20", "+{good}", "{good}%", "%E0", "", "1.5", "99999999999999999999"]
+  [
+    Part { written: [], is_good: true },
+    Part { written: ["{name}={good}"], used: good, is_good: true },
+    Part { written: ["{name}=0{good}", "{name}={good}"], used: good, is_good: true },
+    Part { written: ["{name}={good}", "{name}=1"], used: good },
+    Part { written: [name] },
+  ]
+    + bad.map(value => Part { written: ["{name}={value}"] })
+    + out_of_range.map(value => Part { written: ["{name}={value}"] })
+}
+
+test "however an address is written, what it names once the page has opened is what's played" {
+  set_time_limit(240s)
+  var draws = random.new(each(0..60))
+  parts = [
+    ways_to_write("case", 2, ["0", "7", "-1"]),
+    ways_to_write("desk", -8, []),
+    ways_to_write("strict", 2, ["4", "-1"]),
+  ].map(ways => ways[draws.below(if draws.below(2) == 0 { 3 } else { ways.size })])
+
+  case = parts[0].used else 1
+  desk = parts[1].used else (if case == 1 { 10 } else { 7 })
+  strict = if parts[2].used is some(hours) { "&strict={hours}" } else { "" }
+  whole = "/?case={case}&desk={desk}{strict}"
+
+  given = "/?" + parts.flat_map(part => part.written).join("&")
+  tab = open_tab(given)
+  friend = open_tab(whole, browser: "friend")
+  expect corners(tab) == corners(friend) and hours(tab) == hours(friend)
+  if parts.all(part => part.is_good) {
+    expect tab.address() == given and notices(tab) == ""
+  } else {
+    expect tab.address() == whole and notices(tab).contains(damaged)
+  }
+}
+
+test "going back past a fragment doesn't bring back the address of an earlier desk" {
+  tab = open_tab("/?case=2&desk=8")
+  tab.visit("/?case=2&desk=8#desk")
+  tab.press("n")
+  tab.back()
+  friend = open_tab(tab.address(), browser: "friend")
+  expect corners(tab) == corners(friend)
 }
