@@ -42,10 +42,10 @@ test "an address that's both damaged and too strict gets both reasons" {
   expect notices(tab).contains("can’t find a way through this desk 3 hours stricter")
 }
 
-// One way to write a part of an address. `used` is what the page should make of it, if anything.
+// One way to write a part of an address. `used` is the number that the page should take from it.
 data Part { written: List<Text>, used: Int? = none, is_good: Bool = false }
 
-// Each is followed or replaced by something that a link can pick up, or is given twice.
+// The first three are good. The rest are contradicted, damaged or out of range.
 fn ways_to_write(name: Str, good: Int, out_of_range: [Str]) -> List<Part> {
   bad = ["{good}.", "{good}%20", "+{good}", "{good}%", "%E0", "", "1.5", "99999999999999999999"]
   [
@@ -64,7 +64,7 @@ test "however an address is written, what it names once the page has opened is w
   var draws = random.new(each(0..60))
   parts = [
     ways_to_write("case", 2, ["0", "7", "-1"]),
-    ways_to_write("desk", -8, []),
+    ways_to_write("desk", 8, ["9223372036854775808"]),
     ways_to_write("strict", 2, ["4", "-1"]),
   ].map(ways => ways[draws.below(if draws.below(2) == 0 { 3 } else { ways.size })])
 

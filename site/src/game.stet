@@ -1,5 +1,6 @@
 // The case on the desk, and the office clock that moves its sheets.
 import router
+import url
 import widgets/toasts
 import ./cases/cases { cases }
 import ./cases/remarks
@@ -22,6 +23,9 @@ pub var case_index = case_in_address() else progress.next_case()
 var seed = seed_in_address() else cases[@case_index].first_seed
 pub var office = office_in_address(usual_office(@case_index, @seed))
 pub var attempt = Attempt(@office.deal)
+
+// Why the desk that the page opened with isn't the one that its address asked for.
+var apologies = apologies_for_address()
 
 // The time that the desk is drawn at.
 pub var now = 0
@@ -68,14 +72,37 @@ fn office_in_address(usual: Office) -> Office {
   usual.at(strictness_in_address() else 0) else usual
 }
 
-// The usual office's address has no `strict`, so one that couldn't be used is taken out.
-task tidy_address {
-  if @office.strictness > 0 or router.query("strict") is none { return }
-  if strictness_in_address() is some(asked) and asked > 0 {
-    toasts.show(remarks.too_strict(asked), duration: 10s)
-  }
+// Whether all that the address gives is this case, this desk and that strictness. A part may be
+// left out, or given twice.
+fn address_agrees(strictness: Strictness) -> Bool {
+  query = router.url.cut('#').0.cut('?').1 else ""
+  url.parse_query(query).all(part => match part.name {
+    "case" => part.value.to_int() == @case_index + 1
+    "desk" => part.value.to_int() == @seed
+    "strict" => part.value.to_int() == strictness
+    else => true
+  })
+}
 
-  write_address()
+fn apologies_for_address() -> List<Text> {
+  asked = strictness_in_address() else 0
+  var reasons = List<Text>()
+  if not address_agrees(asked) { reasons.push(remarks.damaged_address) }
+  if asked != @office.strictness { reasons.push(remarks.too_strict(asked)) }
+  reasons
+}
+
+task apologize {
+  if not @apologies.is_empty() { toasts.show(@apologies.join(" "), duration: 10s) }
+}
+
+// The usual office's address has no `strict`. Back can bring an earlier desk's address, if a
+// fragment has been added since.
+task correct_address {
+  restart on router.url
+
+  has_spare_strict = @office.strictness == 0 and router.query("strict") is not none
+  if has_spare_strict or not address_agrees(@office.strictness) { write_address() }
 }
 
 // The address names the desk, so that a reload keeps it and a friend can be sent it.

@@ -71,7 +71,8 @@ test "a strict that can't be used gives the usual office, at the desk that's nam
   strict = each("0", "4", "-1", "x", "", "1.5", "99999999999999999999")
   tab = open_tab("/?case=2&desk={desk}&strict={strict}")
   expect hours(tab) == [9, 8, 8, 8, 24] and strictness(tab).is_empty()
-  expect tab.address() == "/?case=2&desk={desk}" and tab.count(css(".toast")) == 0
+  expect tab.address() == "/?case=2&desk={desk}"
+  expect tab.count(css(".toast")) == if strict == "0" { 0 } else { 1 }
   expect corners(tab) == corners(open_tab("/?case=2&desk={desk}"))
 }
 
