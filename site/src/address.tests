@@ -1,7 +1,7 @@
 // What the page makes of the address that it's opened at.
 import random
 import test_tabs { BrowserTab, css, open_tab }
-import ./playing { corners, hours }
+import ./playing { corners, hours, open_office }
 
 with test_tabs
 
@@ -91,4 +91,30 @@ test "going back past a fragment doesn't bring back the address of an earlier de
   tab.back()
   friend = open_tab(tab.address(), browser: "friend")
   expect corners(tab) == corners(friend)
+}
+
+test "the notice leaves Strictness free, and goes once another office is chosen" {
+  set_time_limit(120s)
+  (width, height) = each((1366, 768), (1280, 720))
+  tab = open_office("/?case=6&strict=3")
+  tab.resize(width, height)
+  expect notices(tab).contains("The clerk can’t find a way")
+  expect not tab.bounding_box(css(".toast")).overlaps(tab.bounding_box("Strictness"))
+  tab.click("Strictness")
+  tab.click(css("dialog li:nth-child(3) button"))
+  expect tab.is_visible("This office is 2 hours stricter.")
+  expect not tab.screen().contains("so this is the usual office")
+}
+
+test "the notice goes with a new desk, or another case" {
+  tab = open_office("/?case=6&strict=3")
+  expect notices(tab).contains("so this is the usual office")
+  if each(true, false) {
+    tab.click("New desk")
+  } else {
+    tab.click("Cases")
+    tab.click(css("dialog li:nth-child(1) button"))
+  }
+
+  expect notices(tab) == ""
 }
