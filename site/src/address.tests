@@ -1,6 +1,7 @@
 // What the page makes of the address that it's opened at.
 import random
-import test_tabs { BrowserTab, css, open_tab }
+import test_tabs { BrowserTab, css, open_blank_tab, open_tab, wait }
+import ./keyboard { commands }
 import ./playing { corners, hours, open_office }
 
 with test_tabs
@@ -117,4 +118,46 @@ test "the notice goes with a new desk, or another case" {
   }
 
   expect notices(tab) == ""
+}
+
+test "whatever key is pressed, the notice stays for just as long as the address is the same" {
+  set_time_limit(240s)
+  keys = commands[each(0..commands.size)].keys
+  tab = open_office("/?case=6&desk=x&strict=3")
+  opened = tab.address()
+  tab.press(keys)
+  if tab.count(css(".drawer")) > 0 { tab.click(css("dialog li:nth-child(2) button")) }
+  expect tab.count(css(".toast")) == if tab.address() == opened { 1 } else { 0 }
+}
+
+test "the notice lasts ten seconds, and doesn't come back with the desk that it was about" {
+  set_time_limit(120s)
+  tab = open_office("/?case=2&desk=x")
+  tab.press("p")
+  wait(9s)
+  expect notices(tab).contains(damaged)
+  if each(true, false) {
+    wait(2s)
+  } else {
+    for key in ["n", "c"] { tab.press(key) }
+    tab.click(css("dialog li:nth-child(2) button"))
+  }
+
+  expect tab.address() == "/?case=2&desk=7" and notices(tab) == ""
+}
+
+test "the longest notice hides no button, in a window of any shape" {
+  set_time_limit(240s)
+  tab = open_blank_tab()
+  if each(false, true) { tab.add_touch_screen() }
+  tab.visit("/?case=6&desk=x&strict=3")
+  for width in [320, 390, 568, 667, 844, 1000, 1024, 1280, 1366, 1920] {
+    for height in [320, 390, 568, 720, 768, 1024] {
+      tab.resize(width, height)
+      notice = tab.bounding_box(css(".toast"))
+      expect notice.x >= 0.0 and notice.x + notice.width <= F64(width)
+      buttons = tab.bounding_boxes(css(".masthead button, .docket button"))
+      expect not buttons.any(button => button.overlaps(notice))
+    }
+  }
 }
