@@ -92,8 +92,15 @@ fn apologies_for_address() -> List<Text> {
   reasons
 }
 
+// They're made once, and only about that desk. Unlike a plain toast, one that has a button goes when
+// its task is stopped.
 task apologize {
-  if not @apologies.is_empty() { toasts.show(@apologies.join(" "), duration: 10s) }
+  restart on @case_index, @seed, @office.strictness
+
+  if @apologies.is_empty() { return }
+  text = @apologies.join(" ")
+  @apologies = []
+  _ = await toasts.show_with_button(text, "Noted", duration: 10s)
 }
 
 // The usual office's address has no `strict`. Back can bring an earlier desk's address, if a

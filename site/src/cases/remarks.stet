@@ -53,8 +53,7 @@ fn sentence(verb: Str, forms: [Size], reason: Str) -> Text? {
 
 pub fn stricter(hours: Strictness) -> Text { "{hours.with_noun("hour", "hours")} stricter" }
 
-pub const damaged_address =
-  "Part of the address couldn’t be used, so this may not be the desk that you asked for."
+pub const damaged_address = "Part of the address couldn’t be used, so it’s been corrected."
 
 pub fn too_strict(hours: Strictness) -> Text {
   "The clerk can’t find a way through this desk {stricter(hours)}, so this is the usual office."
