@@ -1,0 +1,35 @@
+// The page fits any width from 320 up.
+import test_tabs { BrowserTab, css, open_blank_tab, wait }
+
+with test_tabs
+
+type Screen = play | pencil | file
+
+// A touch screen's buttons are larger than a mouse's.
+fn open_screen(screen: Screen, has_touch_screen: Bool) -> BrowserTab {
+  tab = open_blank_tab()
+  if has_touch_screen { tab.add_touch_screen() }
+  tab.visit("/?case=2&strict=1")
+  tab.set_frame_rate(10)
+  match screen {
+    :play => {}
+    :pencil => for key in ["l", "space"] { tab.press(key) }
+    :file => while tab.count(css(".file")) == 0 {
+      tab.press("space")
+      wait(600ms)
+    }
+  }
+
+  tab
+}
+
+test "on a small phone, the page doesn't scroll sideways, and the whole Sound button shows" {
+  set_time_limit(120s)
+  tab = open_screen(Screen.all[each(0..Screen.all.size)], true)
+  for (width, height) in [(650, 375), (667, 375), (675, 375), (320, 568), (640, 360), (844, 390)] {
+    tab.resize(width, height)
+    expect not tab.overflows_horizontally(css("html"))
+    button = tab.bounding_box("Sound")
+    expect button.x >= 0.0 and button.x + button.width <= F64(width)
+  }
+}
