@@ -33,3 +33,15 @@ test "on a small phone, the page doesn't scroll sideways, and the whole Sound bu
     expect button.x >= 0.0 and button.x + button.width <= F64(width)
   }
 }
+
+// A layout is tightest at the pixel after its style changes, such as 641.
+test "at any width, nothing scrolls sideways and every button is whole" {
+  set_time_limit(300s)
+  tab = open_screen(Screen.all[each(0..Screen.all.size)], each(true, false))
+  for width in 320..=1200 by 20 {
+    for (wider, height) in [(0, 800), (1, 375)] {
+      tab.resize(width + wider, height)
+      expect not tab.overflows_horizontally(css("html, button"))
+    }
+  }
+}
