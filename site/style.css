@@ -131,11 +131,15 @@ dialog h2 { font: 700 1.6rem var(--font-heading); }
   }
 }
 
-@media (max-width: 640px) {
-  .masthead h1 { font-size: min(1.35rem, 5.6vw); }
-
-  /* The buttons keep their names for a screen reader. */
+/* With a touch screen's buttons, the labels need 680px, and more with a scroll bar or another font.
+   The buttons keep their names for a screen reader. */
+@media (max-width: 740px) {
   .masthead .label { position: absolute; width: 1px; height: 1px; overflow: hidden; clip-path: inset(50%); }
+}
+
+/* The narrowest windows may lose some of their width to a scroll bar. */
+@media (max-width: 640px) {
+  .masthead h1 { font-size: min(1.35rem, 5.6vw, 12vw - 23px); }
 }
 
 @media print {

@@ -92,8 +92,8 @@ fn apologies_for_address() -> List<Text> {
   reasons
 }
 
-// They're made once, and only about that desk. Unlike a plain toast, one that has a button goes when
-// its task is stopped.
+// They're made once, and only about that desk. Unlike a plain toast, one that has a button goes
+// when its task is stopped.
 task apologize {
   restart on @case_index, @seed, @office.strictness
 

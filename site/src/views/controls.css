@@ -22,3 +22,7 @@
 @media (min-width: 641px) and (pointer: fine) {
   .controls > .afresh { grid-column: span 2; padding-inline: 2px; }
 }
+
+@media (max-width: 340px) {
+  .controls > button { padding-inline: 2px; font-size: 0.85rem; }
+}
