@@ -93,7 +93,7 @@ test "the pencil never stamps, a press that doesn't land uses nothing up, and a 
   tab = following([(pm(1), (30, 30)), (pm(1, 15), (60, 60)), (pm(2), (90, 90))])
   wait_until(tab, pm(1))
   tab.press("p")
-  stamp_at(tab, (30, 30))
+  stamp_at(tab, (1200, 900))  // It's far enough from the next not to make a double click.
   expect crossed_out(tab).is_empty()
   for _ in 0..2 { stamp_at(tab, (30, 30)) }
 
