@@ -61,7 +61,7 @@ body { background: var(--wall); }
 .masthead .plan-button:enabled { box-shadow: inset 0 0 0 1px #f7f0df80; }
 .masthead .plan-button[aria-pressed="true"] { background: var(--graph-paper); color: var(--graphite); }
 
-/* A toast hides no button. It's beneath the masthead, or over the title if there's room there. */
+/* A toast keeps clear of the masthead's buttons and the docket's. It's over the title if it fits. */
 .toasts { --toasts-inset: 58px auto auto 6px; width: min(100% - 12px, 44rem); }
 @media (min-width: 1260px) and (min-height: 700px) { .toasts { --toasts-inset: 2px auto auto 6px; } }
 .toast { margin: 0; background: #fbec9a; color: var(--ink); }
