@@ -1,8 +1,9 @@
 // What the page makes of the address that it's opened at.
 import random
 import test_tabs { BrowserTab, css, open_blank_tab, open_tab, wait }
+import ./helpers/playing { open_office }
+import ./helpers/reading { corners, hours }
 import ./keyboard { commands }
-import ./playing { corners, hours, open_office }
 
 with test_tabs
 

@@ -1,5 +1,7 @@
 import test_tabs { BrowserTab, becomes_true, css, wait }
-import ./playing { first_deal, follow_plan, impressions, number, offset, open_office, stamp_at }
+import ./helpers/desks { deal_of }
+import ./helpers/playing { follow_plan, open_office, stamp_at }
+import ./helpers/reading { impressions, number, offset }
 import ./rules/application { Application }
 import ./rules/geometry { Point }
 import ./rules/slips { is_sound }
@@ -87,7 +89,7 @@ test "the ring says \"now\" for no longer than the half second that the clerk al
 test "asking the clerk once a case is won costs no seal" {
   set_time_limit(120s)
   tab = open_office("/")
-  follow_plan(tab, first_deal(0))
+  follow_plan(tab, deal_of(1))
   tab.press("h")
   wait(2s)
   expect tab.is_visible("Filed in triplicate")
@@ -130,7 +132,7 @@ test "the whole of the clerk's target is good, out to each of its edges" {
   tab.press("3")
   tab.press("h")
   radius = target_radius(tab)
-  for _ in first_deal(case - 1).plan {
+  for _ in deal_of(case).plan {
     expect becomes_true(15s, () => tab.texts(css(".chalk text")) == ["now"])
     (x, y) = offset(tab, ".chalk")
     stamp_at(tab, (x + across * radius, y + down * radius))
@@ -186,7 +188,7 @@ test "on its own turn the clerk has 30 units of room at every press" {
   tab.click("Watch the clerk")
   expect becomes_true(30s, () => tab.count(css(".permits li.valid:last-child")) == 1)
   expect tab.count(css(".drops .spent")) == 4
-  deal = first_deal(5)
+  deal = deal_of(6)
   expect is_sound(Application(deal.paperwork), deal.plan, :ample)
 
   // The marks on show are the ones that this plan makes.
@@ -204,7 +206,7 @@ test "a player who has watched the clerk can still earn three seals" {
   tab.set_frame_rate(10)
   tab.click("Watch the clerk")
   expect becomes_true(30s, () => tab.count(css(".notice")) == 0)
-  follow_plan(tab, first_deal(0))
+  follow_plan(tab, deal_of(1))
   wait(2s)
   expect tab.texts(css(".file h2")) == ["Granted"] and tab.count(css(".seals .earned")) == 3
 }

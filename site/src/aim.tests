@@ -1,7 +1,8 @@
 // The stamp is all that a player has to aim by, since the pointer is hidden over the desk.
 import random
 import test_tabs { BrowserTab, becomes_true, css, wait }
-import ./playing { desk, impressions, offset, open_by_quarters, pm, wait_until }
+import ./helpers/playing { open_by_quarters, pm, wait_until }
+import ./helpers/reading { impressions, offset }
 
 with test_tabs
 
@@ -20,7 +21,7 @@ fn middle_of(tab: BrowserTab, target: Str) -> Pixel {
 }
 
 fn pixel_at(tab: BrowserTab, point: (Int, Int)) -> Pixel {
-  surface = tab.bounding_box(css(desk))
+  surface = tab.bounding_box(css("#surface"))
   scale = surface.width / 2400.0
   Pixel { x: surface.x + F64(point.0) * scale, y: surface.y + F64(point.1) * scale }
 }
@@ -33,7 +34,7 @@ fn move_mouse(tab: BrowserTab, to: Pixel) {
 }
 
 fn point_mouse(tab: BrowserTab, point: (Int, Int)) -> Pixel {
-  tab.point_at(css(desk), F64(point.0), F64(point.1))
+  tab.point_at(css("#surface"), F64(point.0), F64(point.1))
   pixel_at(tab, point)
 }
 
@@ -127,12 +128,12 @@ fn shift_desk(tab: BrowserTab, shift: Shift) -> Pixel {
       return button
     }
     :scrolling => {
-      top = tab.bounding_box(css(desk)).y
-      tab.point_at(css(desk), 1200.0, 900.0)
+      top = tab.bounding_box(css("#surface")).y
+      tab.point_at(css("#surface"), 1200.0, 900.0)
       middle = pixel_at(tab, (1200, 900))
-      tab.scroll_by(css(desk), 0.0, 100.0)
+      tab.scroll_by(css("#surface"), 0.0, 100.0)
       wait(200ms)
-      expect tab.bounding_box(css(desk)).y < top - 10.0
+      expect tab.bounding_box(css("#surface")).y < top - 10.0
       return middle
     }
   }
@@ -186,7 +187,7 @@ test "a stamp that's been steered stays until the mouse moves, and a finger pres
   moved = Pixel { ..mouse, y: mouse.y + 1.0 }
   move_mouse(tab, moved)
   expect is_stamp_under(tab, moved)
-  tab.finger_down(css(desk), 600.0, 600.0)
+  tab.finger_down(css("#surface"), 600.0, 600.0)
   tab.finger_up()
   expect tab.count(css(".drops .spent")) == 2 and latest_marks(tab).first() == (600, 600)
 }
@@ -195,7 +196,7 @@ const keys: List<Text> = ["l", "l", "escape", "escape", "p", "n", "r", "v", "?",
 const windows: List<(Int, Int)> = [(1440, 800), (1366, 650), (1920, 950), (844, 390), (700, 1000)]
 
 fn is_over_desk(tab: BrowserTab, mouse: Pixel) -> Bool {
-  surface = tab.bounding_box(css(desk))
+  surface = tab.bounding_box(css("#surface"))
   surface.x < mouse.x < surface.x + surface.width
     and surface.y < mouse.y < surface.y + surface.height
 }

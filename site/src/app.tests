@@ -1,9 +1,8 @@
 import test_tabs { css, open_tab, wait }
 import ./cases/cases { cases }
-import ./playing {
-  box_middle, drawn_area, first_deal, follow_plan, number, offset, open_office, stamp_and_read_back,
-  stamp_at, stamp_box, time_of_day,
-}
+import ./helpers/desks { deal_of }
+import ./helpers/playing { follow_plan, open_office, stamp_and_read_back, stamp_at, stamp_box }
+import ./helpers/reading { box_middle, drawn_area, number, offset, time_of_day }
 import ./rules/layout { Field }
 import ./rules/office_time { hour }
 
@@ -51,7 +50,7 @@ test "in case 6 at 3:00 pm, no letter is on another, and each is in its own box"
 test "after a grant, no box is lit as useful, and nor is the stamp's ring" {
   set_time_limit(120s)
   tab = open_office("/")
-  follow_plan(tab, first_deal(0))
+  follow_plan(tab, deal_of(1))
   (x, y) = box_middle(tab, 3, "renew")
   tab.point_at(css("#surface"), F64(x), F64(y))
   expect tab.texts(css(".remark")) == ["Approved D."]
@@ -123,7 +122,7 @@ test "the ring says what a press would do, and gold shows where it would do two 
   (x, y) = box_middle(tab, 0, "cancel")
   tab.point_at(css("#surface"), F64(x), F64(y))
   expect tab.count(css(".sight.ruinous")) == 1 and tab.count(css(".sight.good")) == 0
-  press = first_deal(2).plan[0]
+  press = deal_of(3).plan[0]
   tab.point_at(css("#surface"), F64(press.point.x), F64(press.point.y))
   wait(Duration.from_ms(press.time * 1000 / hour))
   expect tab.texts(css(".sight.good .tally")) == ["×2"]
@@ -173,7 +172,7 @@ test "every sheet beneath a press is marked where it was drawn, and no other is"
 test "every box is printed and lit just where the rules look for it" {
   tab = open_office("/?case=6")
   tab.press("r")
-  for index, form in first_deal(5).paperwork.forms {
+  for index, form in deal_of(6).paperwork.forms {
     for field in Field.all {
       area = form.sheet.box_at(field, 0)
       expect drawn_area(tab, ".sheet.form-{index}", ".printed.{field.name} rect") == area
@@ -208,7 +207,7 @@ test "on the screen itself, each box is printed and lit where the rules have it"
   tab.press("r")
   surface = tab.bounding_box(css("#surface"))
   scale = 2400.0 / surface.width
-  for index, form in first_deal(0).paperwork.forms {
+  for index, form in deal_of(1).paperwork.forms {
     for field in Field.all {
       middle = form.sheet.box_at(field, 0).center()
       shapes = ".form-{index} .printed.{field.name} rect, .lit.form-{index}.{field.name} rect"
@@ -222,10 +221,11 @@ test "on the screen itself, each box is printed and lit where the rules have it"
 
 test "every form prints its own title, the terms that the rules apply, and what each box does" {
   set_time_limit(120s)
-  case = each(0..cases.size)
-  tab = open_office("/?case={case + 1}")
-  for index, form in first_deal(case).paperwork.forms {
-    expect tab.texts(css(".form-{index} .form-title")).join(" ") == cases[case].forms[index].title
+  case = each(1..=cases.size)
+  tab = open_office("/?case={case}")
+  for index, form in deal_of(case).paperwork.forms {
+    title = cases[case - 1].forms[index].title
+    expect tab.texts(css(".form-{index} .form-title")).join(" ") == title
     needs = form.needs.map(need => "{Char(u8(65 + need))}").join(" + ")
     expect tab.texts(css(".form-{index} .terms")) == [
       if needs.is_empty() { "Needs nothing" } else { "Needs {needs}" },

@@ -1,5 +1,6 @@
 import test_tabs { BrowserTab, css, wait }
-import ./playing { open_office, stamp_at, time_of_day }
+import ./helpers/playing { open_office, stamp_at }
+import ./helpers/reading { time_of_day }
 
 with test_tabs
 

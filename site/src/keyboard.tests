@@ -1,5 +1,6 @@
 import test_tabs { BrowserTab, css, open_tab, wait }
-import ./playing { offset, open_office }
+import ./helpers/playing { open_office }
+import ./helpers/reading { offset }
 
 with test_tabs
 

@@ -1,10 +1,8 @@
 // Following a plan in play.
 import test_tabs { BrowserTab, becomes_true, css, wait }
 import ./cases/minutes { timestamp }
-import ./playing {
-  number, offset, open_by_quarters, outcomes, pencil_in, pm, shed_plan, stamp_at, time_of_day,
-  verdict, wait_until,
-}
+import ./helpers/playing { open_by_quarters, pencil_in, pm, shed_plan, stamp_at, wait_until }
+import ./helpers/reading { number, offset, outcomes, time_of_day, verdict }
 
 with test_tabs
 

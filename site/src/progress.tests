@@ -1,6 +1,8 @@
 import test_tabs { BrowserTab, css, open_blank_tab, open_tab, wait }
 import ./cases/cases { cases }
-import ./playing { first_deal, follow_plan, offset, open_office, stamp_at }
+import ./helpers/desks { deal_of }
+import ./helpers/playing { follow_plan, open_office, stamp_at }
+import ./helpers/reading { offset }
 import ./rules/office_time { hour }
 
 with test_tabs
@@ -17,11 +19,11 @@ fn seals_in_cabinet(tab: BrowserTab, case: Int) -> Int {
 test "a grant is remembered, a worse result doesn't replace it, and a return visit moves on" {
   set_time_limit(120s)
   tab = open_office("/")
-  follow_plan(tab, first_deal(0))
+  follow_plan(tab, deal_of(1))
   wait(2s)
   tab.click("Apply again")
   stamp_at(tab, (5, 5))
-  follow_plan(tab, first_deal(0))
+  follow_plan(tab, deal_of(1))
   wait(2s)
   expect tab.is_visible("Filed in duplicate")
   expect seals_in_cabinet(tab, 1) == 3 and seals_in_cabinet(tab, 2) == 0
@@ -75,7 +77,7 @@ test "two tabs that are played at once keep each other's seals" {
   set_time_limit(120s)
   (shed, door) = (open_office("/?case=1"), open_office("/?case=2"))
   var presses =
-    first_deal(0).plan.map(press => (press, shed)) + first_deal(1).plan.map(press => (press, door))
+    deal_of(1).plan.map(press => (press, shed)) + deal_of(2).plan.map(press => (press, door))
   presses.sort_by(((press, _)) => press.time)
   var time = 0
   for (press, tab) in presses {
@@ -98,7 +100,7 @@ test "a tab that missed a better result doesn't replace it" {
     is_heard: false,
   )
   stamp_at(tab, (5, 5))
-  follow_plan(tab, first_deal(0))
+  follow_plan(tab, deal_of(1))
   wait(2s)
   expect tab.is_visible("Filed in duplicate")
   tab.reload()

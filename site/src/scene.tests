@@ -1,8 +1,8 @@
 import test_tabs { BrowserTab, css }
-import ./playing {
-  go_to, impressions, offset, open_by_quarters, open_office, pencil_in, pm, shed_plan, stamp_at,
-  time_of_day, wait_until,
+import ./helpers/playing {
+  go_to, open_by_quarters, open_office, pencil_in, pm, shed_plan, stamp_at, wait_until,
 }
+import ./helpers/reading { impressions, offset, time_of_day }
 
 with test_tabs
 

@@ -1,9 +1,10 @@
 // Playing in a stricter office.
 import test_tabs { BrowserTab, becomes_true, css, open_tab, wait }
-import ./playing {
-  corners, first_deal, follow_plan, go_to, hours, play, open_by_quarters, open_office, pm,
-  shed_plan, stamp_at, wait_until,
+import ./helpers/desks { deal_of }
+import ./helpers/playing {
+  follow_plan, go_to, open_by_quarters, open_office, play, pm, shed_plan, stamp_at, wait_until,
 }
+import ./helpers/reading { corners, hours }
 import ./rules/office { Office }
 
 with test_tabs
@@ -108,7 +109,7 @@ test "the clerk's turn has the extra press that a stricter office takes" {
 test "seals go by the clerk's count in that office, and the next case is in the usual one" {
   set_time_limit(120s)
   tab = open_office("/?case=3&strict=2")
-  follow_plan(tab, Office(first_deal(2)).at(2)?.deal else panic("no deal"))
+  follow_plan(tab, Office(deal_of(3)).at(2)?.deal else panic("no deal"))
   wait(2s)
   expect tab.texts(css(".figures dd"))[..2] == ["5", "5"] and tab.is_visible("Filed in triplicate")
   tab.click("Next: A cat")

@@ -1,17 +1,11 @@
 // What the page's clock does to a press: a change of pace, a stop, and the moment of an expiry.
 import test_tabs { BrowserTab, css, wait }
-import ./playing {
-  box_middle, desk, impressions, offset, open_office, stamp_and_read_back, stamp_at, stamp_box,
-  time_of_day,
-}
+import ./helpers/playing { open_office, stamp_and_read_back, stamp_at, stamp_box }
+import ./helpers/reading { box_middle, corners, impressions, time_of_day }
 
 with test_tabs
 
 type Stop = pause | cabinet | guidance
-
-fn corners(tab: BrowserTab) -> List<(Int, Int)> {
-  List.filled_by(tab.count(css(".sheet")), form => offset(tab, ".sheet.form-{form}"))
-}
 
 fn stop_for(tab: BrowserTab, stop: Stop, time: Duration) {
   match stop {
@@ -80,7 +74,7 @@ test "a permit counts on its last frame, and not on the next" {
     == if is_late { "expired, ready to approve" } else { "valid for 1 hour" }
   expect tab.count(css(".lit.useful.form-{form}.{field}")) == if is_late { 0 } else { 1 }
   (x, y) = box_middle(tab, form, field)
-  tab.point_at(css(desk), F64(x), F64(y))
+  tab.point_at(css("#surface"), F64(x), F64(y))
   expect tab.count(css(".permits .valid, .sight.good")) == if is_late { 0 } else { 2 }
   stamp_at(tab, (x, y))
   expect tab.texts(css(".remark")) == [if is_late { too_late } else { in_time }]

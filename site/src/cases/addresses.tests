@@ -2,16 +2,12 @@
 // tests fails, undo the change to the dealer, the clerk's search or the case. Don't record it anew.
 import fnv
 import test_tabs
-import ../playing { offset, open_office }
+import ../helpers/desks { deal_of }
+import ../helpers/playing { open_office }
+import ../helpers/reading { offset }
 import ../rules/deal { Deal }
-import ../rules/dealer
 import ../rules/office { Office }
 import ./cases { cases }
-
-// Cases are numbered from 1, as they are in an address.
-fn desk_at(case: Int, desk: Int) -> Deal {
-  dealer.deal(cases[case - 1].recipe(), desk) else panic("no deal")
-}
 
 // Each sheet's layout, the two ends of its track and its lead.
 fn sheets_of(deal: Deal) -> List<Text> {
@@ -24,7 +20,7 @@ fn sheets_of(deal: Deal) -> List<Text> {
 // A hash of the desks' sheets, terms and ink, and of how many presses the clerk takes on each.
 fn fingerprint(case: Int, desks: [Int]) -> u32 {
   lines = desks.map(desk => {
-    deal = desk_at(case, desk)
+    deal = deal_of(case, desk)
     terms = deal.paperwork.forms.map(
       form => form.needs.map(need => "{need} ").join("") + "{form.lifetime}"
     )
@@ -75,7 +71,7 @@ test "so are each case's first desk, and desks with large or negative numbers" {
 fn strict_counts(case: Int) -> Text {
   List
     .filled_by(16, desk => {
-      usual = Office(desk_at(case, desk))
+      usual = Office(deal_of(case, desk))
       [1, 2, 3].map(hours => usual.at(hours).map(it => "{it.deal.plan.size}") else "-").join("")
     })
     .join(" ")
@@ -96,13 +92,13 @@ test "the desks numbered 0 to 15 can be had at the same strictnesses, with the s
 }
 
 test "case 1, desk 142 and case 4, desk 85 have the same sheets on the same tracks" {
-  expect sheets_of(desk_at(1, 142)) == [
+  expect sheets_of(deal_of(1, 142)) == [
     "right_page 269,78 1149,738 4500",
     "right_slip 649,947 1529,287 12600",
     "right_page 495,857 1695,857 6300",
     "right_page 197,44 197,1044 17100",
   ]
-  expect sheets_of(desk_at(4, 85)) == [
+  expect sheets_of(deal_of(4, 85)) == [
     "right_page 21,51 21,1051 5400",
     "high_trap 626,579 1826,579 33300",
     "high_trap 943,29 1823,689 39600",
@@ -117,7 +113,7 @@ test "the page lays the desk that its address names, and gives the clerk's count
   (case, desk, presses) = each((1, 142, 3), (4, 85, 5))
   tab = open_office("/?case={case}&desk={desk}")
   expect tab.is_visible("The clerk does it in {presses}.")
-  for index, form in desk_at(case, desk).paperwork.forms {
+  for index, form in deal_of(case, desk).paperwork.forms {
     corner = form.sheet.track.position(0)
     expect offset(tab, ".sheet.form-{index}") == (corner.x, corner.y)
   }

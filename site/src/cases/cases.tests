@@ -1,10 +1,10 @@
 import random { Rng }
+import ../helpers/desks { deal_of }
 import ../rules/application { Application, reinking_time }
 import ../rules/attempt { Attempt }
 import ../rules/chances { Room, chances, leeway }
 import ../rules/clerk { Advice }
-import ../rules/deal { Deal, works }
-import ../rules/dealer
+import ../rules/deal { works }
 import ../rules/geometry { Point }
 import ../rules/office { Office, Strictness }
 import ../rules/office_time { cycle, hour, minute }
@@ -12,11 +12,9 @@ import ../rules/outlook { fewest_presses }
 import ../rules/sheet { Press, desk }
 import ../rules/slips { is_sound }
 
-fn deal_of(case: Case, seed: Int) -> Deal { dealer.deal(case.recipe(), seed) else panic("no deal") }
-
 test "every case is dealt at its par, and no sheet ever leaves the desk" {
-  case = cases[each(0..cases.size)]
-  deal = deal_of(case, each(0..8))
+  number = each(1..=cases.size)
+  (case, deal) = (cases[number - 1], deal_of(number, each(0..8)))
   expect deal.plan.size == case.par() and deal.paperwork.ink > case.par()
   for form in deal.paperwork.forms {
     for hours in 0..12 { expect desk.encloses(form.sheet.paper_at(hours * hour)) }
@@ -29,7 +27,7 @@ fn unsteady(press: Press, wobble: Int, edit rng: Rng) -> Press {
 }
 
 test "a plan still works for a hand that's a little early, late or wide at every press" {
-  deal = deal_of(cases[each(0..cases.size)], each(6..12))
+  deal = deal_of(each(1..=cases.size), each(6..12))
   wobble = each(12, 30)
   var rng = random.new(1)
   for _ in 0..50 {
@@ -38,23 +36,22 @@ test "a plan still works for a hand that's a little early, late or wide at every
 }
 
 test "the clerk finds ample room that lies only between red boxes" {
-  deal = deal_of(cases[5], each(799, 1378, 1533, 2483))
+  deal = deal_of(6, each(799, 1378, 1533, 2483))
   application = Application(deal.paperwork)
   expect deal.plan.size == 4 and is_sound(application, deal.plan, :ample)
   expect clerk.advise(application, 0, none) == Advice { presses: deal.plan, room: :ample }
 }
 
 test "a desk that's too tight for 30 units of room is still dealt, with a plan that has 12" {
-  deal = deal_of(cases[2], 3056)
+  deal = deal_of(3, 3056)
   application = Application(deal.paperwork)
   expect deal.plan.size == 4 and is_sound(application, deal.plan, :tight)
   expect clerk.roomier_plan(application, 0, deal.plan) is none
 }
 
 test "advice still suits an unsteady hand after the player has jumped ahead of it" {
-  case = cases[each(0..cases.size)]
+  deal = deal_of(each(1..=cases.size))
   room = each(Room.ample, :tight)
-  deal = deal_of(case, case.first_seed)
   var rng = random.new(1), obedient = Application(deal.paperwork)
   for done, press in deal.plan[..deal.plan.size - 1] {
     for minutes_early in [20, 30, 40] {
@@ -81,10 +78,10 @@ test "after the first case, there isn't the ink to stamp the forms one at a time
 }
 
 test "every meeting that a case's advice tells of can be stamped, on any desk" {
-  case = cases[each(0..cases.size)]
+  case = each(1..=cases.size)
   found = chances(deal_of(case, each(12..20)).paperwork, :tight)
   expect any opening in 0..12 {
-    case.meetings.all(meeting => {
+    cases[case - 1].meetings.all(meeting => {
       time = (opening + meeting.hours) * hour % cycle
       found.any(it => it.time == time and meeting.targets.all(target => it.targets.has(target)))
     })
@@ -92,7 +89,7 @@ test "every meeting that a case's advice tells of can be stamped, on any desk" {
 }
 
 test "an application isn't called hopeless while a plan can still finish it" {
-  deal = deal_of(cases[each(0..cases.size)], each(20..24))
+  deal = deal_of(each(1..=cases.size), each(20..24))
   var application = Application(deal.paperwork)
   for done, press in deal.plan {
     needed = fewest_presses(deal.paperwork.forms, application.permits, press.time)
@@ -102,7 +99,7 @@ test "an application isn't called hopeless while a plan can still finish it" {
 }
 
 test "advice doesn't lean on a box that only arrives after the ring has begun to say \"now\"" {
-  var application = Application(deal_of(cases[1], 104).paperwork), advice = List<Press>()
+  var application = Application(deal_of(2, 104).paperwork), advice = List<Press>()
   for (time, x, y) in [(20040, 1782, 972), (42480, 667, 899)] {
     expect application.stamp(Press { time, point: Point { x, y } })
   }
@@ -123,7 +120,7 @@ test "advice doesn't lean on a box that only arrives after the ring has begun to
 }
 
 test "the clerk doesn't give up a second before a press that would win" {
-  var application = Application(deal_of(cases[3], 7).paperwork)
+  var application = Application(deal_of(4, 7).paperwork)
   for (time, x, y) in [(10800, 1802, 1385), (29700, 1093, 398)] {
     expect application.stamp(Press { time, point: Point { x, y } })
   }
@@ -132,14 +129,14 @@ test "the clerk doesn't give up a second before a press that would win" {
 }
 
 test "the clerk doesn't give up on a way that begins with an unpromising press" {
-  var application = Application(deal_of(cases[1], 7).paperwork)
+  var application = Application(deal_of(2, 7).paperwork)
   expect application.stamp(Press { time: 19200, point: Point { x: 1670, y: 1004 } })
   expect clerk.advise(application, 25260, none)?.presses.size == 3
 }
 
 test "a way that the clerk sees at one time, it sees at any time up to that way's first press" {
   set_time_limit(120s)
-  case = cases[each(0..cases.size)]
+  case = each(1..=cases.size)
   seed = each(4..8)
   var rng = random.new(seed), application = Application(deal_of(case, seed).paperwork)
   var now = rng.below(cycle)
@@ -187,7 +184,7 @@ test "the first desks, and case 6, desk 2, are won with any mix of slips of 30 u
   set_time_limit(120s)
   (case, desk_number, presses) =
     each((1, 10, 3), (2, 7, 3), (3, 8, 4), (4, 7, 5), (5, 6, 4), (6, 8, 4), (6, 2, 4))
-  var attempt = Attempt(deal_of(cases[case - 1], desk_number))
+  var attempt = Attempt(deal_of(case, desk_number))
   attempt.take_advice()
   follow_every_way(attempt, 0, none, presses)
 }
@@ -201,7 +198,7 @@ fn tight_way(application: Application, now: Int) -> List<Press>? {
 test "partway through an attempt, room costs no press and no way, and the spot holds" (seed: u16) {
   set_time_limit(120s)
   var rng = random.new(seed)
-  deal = deal_of(cases[rng.below(cases.size)], seed)
+  deal = deal_of(rng.below(cases.size) + 1, seed)
   var application = Application(deal.paperwork), now = 0
   for press in deal.plan[..rng.below(deal.plan.size)] {
     expect application.stamp(press)
@@ -229,8 +226,9 @@ test "a stricter office's plan suits an unsteady hand, and is never shorter than
 ) {
   set_time_limit(120s)
   var rng = random.new(seed)
-  case = cases[rng.below(cases.size)]
-  deal = (Office(deal_of(case, seed)).at(strictness) else return).deal
+  number = rng.below(cases.size) + 1
+  case = cases[number - 1]
+  deal = (Office(deal_of(number, seed)).at(strictness) else return).deal
   expect case.par() <= deal.plan.size <= case.ink
   for _ in 0..10 {
     var application = Application(deal.paperwork)
@@ -250,7 +248,7 @@ test "the clerk's count at each first desk in each office, where only case 6 has
     (6, [4, 4, 5, 0]),
   )
 
-  usual = Office(deal_of(cases[number - 1], cases[number - 1].first_seed))
+  usual = Office(deal_of(number))
   for strictness in 0..=3 {
     expect (usual.at(strictness)?.deal.plan.size else 0) == counts[strictness]
   }

@@ -1,12 +1,14 @@
 import test_tabs { css, wait }
-import ../playing { first_deal, follow_plan, impressions, offset, open_office, stamp_at, stamp_box }
+import ../helpers/desks { deal_of }
+import ../helpers/playing { follow_plan, open_office, stamp_at, stamp_box }
+import ../helpers/reading { impressions, offset }
 
 with test_tabs
 
 test "a granted file has each finding, and each exhibit is marked where its sheet lay" {
   set_time_limit(120s)
   tab = open_office("/")
-  deal = first_deal(0)
+  deal = deal_of(1)
   follow_plan(tab, deal)
   (x, y) = offset(tab, ".sheet.form-3")
   wait(2s)
@@ -41,7 +43,7 @@ test "running out of ink gets a refusal, and applying again gives clean forms" {
 test "the minutes name each form that counted, and a renewal is a useful mark" {
   set_time_limit(120s)
   tab = open_office("/?case=3")
-  follow_plan(tab, first_deal(2))
+  follow_plan(tab, deal_of(3))
   wait(2s)
   expect tab.texts(css(".note:has(.approved, .renewed) .form-name")) == [
     "Proof of Having Eyes",

@@ -1,8 +1,8 @@
 import test_tabs { BrowserTab, css, wait }
-import ../playing {
-  corners, hours, open_by_quarters, open_office, outcomes, pencil_in, play, pm, shed_plan, stamp_at,
-  time_of_day, verdict, wait_until,
+import ../helpers/playing {
+  open_by_quarters, open_office, pencil_in, play, pm, shed_plan, stamp_at, wait_until,
 }
+import ../helpers/reading { corners, hours, outcomes, time_of_day, verdict }
 
 with test_tabs
 

@@ -1,8 +1,8 @@
 import test_tabs { BrowserTab, css, wait }
-import ../playing {
-  go_to, impressions, offset, open_by_quarters, open_office, outcomes, pencil_in, pm, shed_plan,
-  stamp_at, time_of_day, verdict, wait_until,
+import ../helpers/playing {
+  go_to, open_by_quarters, open_office, pencil_in, pm, shed_plan, stamp_at, wait_until,
 }
+import ../helpers/reading { impressions, offset, outcomes, time_of_day, verdict }
 
 with test_tabs
 

@@ -1,5 +1,7 @@
 import test_tabs { BrowserTab, becomes_true, css, wait }
-import ../playing { first_deal, follow_plan, go_to, offset, open_office, pm, time_of_day }
+import ../helpers/desks { deal_of }
+import ../helpers/playing { follow_plan, go_to, open_office, pm }
+import ../helpers/reading { offset, time_of_day }
 
 with test_tabs
 
@@ -13,7 +15,7 @@ test "the timeline shows the sheets at any quarter hour, and leaving returns to 
   wait(2s)
   expect is_planning(tab) and time_of_day(tab) == "Monday 1:15 pm"
   go_to(tab, pm(16, 30))
-  for index, form in first_deal(0).paperwork.forms {
+  for index, form in deal_of(1).paperwork.forms {
     corner = form.sheet.track.position(pm(16, 30))
     expect offset(tab, ".sheet.form-{index}") == (corner.x, corner.y)
   }
@@ -109,7 +111,7 @@ test "there's no planning in the clerk's turn, or once the case is closed" {
   tab.press("l")
   expect not is_planning(tab) and tab.is_disabled("Plan in pencil")
   tab.press("r")
-  follow_plan(tab, first_deal(0))
+  follow_plan(tab, deal_of(1))
   tab.press("l")
   expect not is_planning(tab) and tab.is_disabled("Plan in pencil")
   expect becomes_true(2s, () => tab.is_visible("Granted"))

@@ -1,13 +1,10 @@
-// Helpers that play the page as a person would, by what it draws and not by what the rules know.
+// Plays the page as a person would. Points are in the desk's units, and times are office times.
 import test_tabs { BrowserTab, becomes_true, css, open_tab, wait }
-import ./cases/cases { cases }
-import ./cases/minutes { timestamp }
-import ./rules/deal { Deal }
-import ./rules/dealer
-import ./rules/geometry { Rect, rect }
-import ./rules/office_time { hour, minute }
-
-pub const desk = "#surface"
+import ../cases/minutes { timestamp }
+import ../rules/deal { Deal }
+import ../rules/geometry { rect }
+import ../rules/office_time { hour, minute }
+import ./reading { box_middle, impressions, number, offset, time_of_day }
 
 // Opens the page without sound, which the simulated browser lacks, and with fewer frames to run.
 pub fn open_office(address: Str) -> BrowserTab {
@@ -17,46 +14,14 @@ pub fn open_office(address: Str) -> BrowserTab {
   tab
 }
 
-pub fn number(tab: BrowserTab, selector: Str, attribute: Str) -> Int {
-  tab.attribute(css(selector), attribute)?.to_int() else panic("{selector} has no {attribute}")
-}
-
-// The numbers in an element's `transform="translate(x y)"`.
-pub fn offset(tab: BrowserTab, selector: Str) -> (Int, Int) {
-  transform = tab.attribute(css(selector), "transform") else panic("{selector} isn't placed")
-  numbers = transform
-    .replace("translate(", "")
-    .replace(")", "")
-    .split(' ')
-    .list()
-    .filter_map(it => it.to_int())
-  (numbers[0], numbers[1])
-}
-
-// The middle of a printed box, on the desk.
-pub fn box_middle(tab: BrowserTab, form: Int, field: Str) -> (Int, Int) {
-  middle = drawn_area(tab, ".sheet.form-{form}", ".printed.{field} rect").center()
-  (middle.x, middle.y)
-}
-
 pub fn stamp_at(tab: BrowserTab, point: (Int, Int)) {
-  tab.point_at(css(desk), F64(point.0), F64(point.1))
+  tab.point_at(css("#surface"), F64(point.0), F64(point.1))
   tab.pointer_down()
   tab.pointer_up()
 }
 
 pub fn stamp_box(tab: BrowserTab, form: Int, field: Str) {
   stamp_at(tab, box_middle(tab, form, field))
-}
-
-// The marks on each sheet or exhibit, each as its number and its place on the paper.
-pub fn impressions(tab: BrowserTab) -> List<List<(Text, (Int, Int))>> {
-  List.filled_by(tab.count(css(".paper")), form => {
-    serials = tab.texts(css(".form-{form} .serial"))
-    List.filled_by(serials.size, index => {
-      (serials[index], offset(tab, ".form-{form} .impression:nth-child({index + 1})"))
-    })
-  })
 }
 
 // Presses, and expects a new mark just where each sheet was drawn beneath the stamp, and no other
@@ -80,10 +45,6 @@ pub fn stamp_and_read_back(tab: BrowserTab, point: (Int, Int)) -> Int {
   marks
 }
 
-pub fn first_deal(case: Int) -> Deal {
-  dealer.deal(cases[case].recipe(), cases[case].first_seed) else panic("no deal")
-}
-
 // Makes each of the clerk's presses with the pointer, on a desk that has just been laid.
 pub fn follow_plan(tab: BrowserTab, deal: Deal) {
   var time = 0
@@ -93,20 +54,6 @@ pub fn follow_plan(tab: BrowserTab, deal: Deal) {
     stamp_at(tab, (press.point.x, press.point.y))
   }
 }
-
-// Where a <rect> lies on the desk, given the group that carries it.
-pub fn drawn_area(tab: BrowserTab, group: Str, shape: Str) -> Rect {
-  (x, y) = offset(tab, group)
-  selector = "{group} {shape}"
-  rect(
-    x + number(tab, selector, "x"),
-    y + number(tab, selector, "y"),
-    number(tab, selector, "width"),
-    number(tab, selector, "height"),
-  )
-}
-
-pub fn time_of_day(tab: BrowserTab) -> Text { tab.texts(css(".time-of-day")).join("") }
 
 // A time on Monday afternoon, or with 12 or more hours, on a later day.
 pub fn pm(hours: Int, minutes: Int = 0) -> Int { hours * hour + minutes * minute }
@@ -136,22 +83,6 @@ pub fn open_by_quarters(address: Str) -> BrowserTab {
 
 pub fn wait_until(tab: BrowserTab, time: Int) {
   expect becomes_true(30s, () => time_of_day(tab) == timestamp(time))
-}
-
-pub fn outcomes(tab: BrowserTab) -> List<Text> { tab.texts(css(".plan .outcome")) }
-
-pub fn verdict(tab: BrowserTab) -> Text { tab.texts(css(".plan-verdict")).join("") }
-
-// The hours that are printed on the forms, from A on.
-pub fn hours(tab: BrowserTab) -> List<Int> {
-  List.filled_by(tab.count(css(".paper")), form => {
-    terms = tab.texts(css(".form-{form} .terms"))[1]
-    terms.strip_prefix("Lasts ")?.strip_suffix(" hours")?.to_int() else panic("no hours: {terms}")
-  })
-}
-
-pub fn corners(tab: BrowserTab) -> List<(Int, Int)> {
-  List.filled_by(tab.count(css(".sheet")), form => offset(tab, ".sheet.form-{form}"))
 }
 
 pub fn play(tab: BrowserTab, presses: [(Int, (Int, Int))]) {
