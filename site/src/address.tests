@@ -1,15 +1,13 @@
 // What the page makes of the address that it's opened at.
 import random
-import test_tabs { BrowserTab, css, open_blank_tab, open_tab, wait }
-import ./helpers/playing { open_office }
-import ./helpers/reading { corners, hours }
+import test_tabs { css, open_blank_tab, open_tab, wait }
+import ./helpers/playing { ask_for, drawer, open_case, open_office }
+import ./helpers/reading { corners, hours, notices }
 import ./keyboard { commands }
 
 with test_tabs
 
 const damaged = "Part of the address couldn’t be used"
-
-fn notices(tab: BrowserTab) -> Text { tab.texts(css(".toast")).join(" ") }
 
 test "a damaged address is corrected, with a notice, and then names the same desk" {
   set_time_limit(120s)
@@ -102,8 +100,7 @@ test "the notice leaves Strictness free, and goes once another office is chosen"
   tab.resize(width, height)
   expect notices(tab).contains("The clerk can’t find a way")
   expect not tab.bounding_box(css(".toast")).overlaps(tab.bounding_box("Strictness"))
-  tab.click("Strictness")
-  tab.click(css("dialog li:nth-child(3) button"))
+  ask_for(tab, 2)
   expect tab.is_visible("This office is 2 hours stricter.")
   expect not tab.screen().contains("so this is the usual office")
 }
@@ -111,12 +108,7 @@ test "the notice leaves Strictness free, and goes once another office is chosen"
 test "the notice goes with a new desk, or another case" {
   tab = open_office("/?case=6&strict=3")
   expect notices(tab).contains("so this is the usual office")
-  if each(true, false) {
-    tab.click("New desk")
-  } else {
-    tab.click("Cases")
-    tab.click(css("dialog li:nth-child(1) button"))
-  }
+  if each(true, false) { tab.click("New desk") } else { open_case(tab, 1) }
 
   expect notices(tab) == ""
 }
@@ -127,7 +119,7 @@ test "whatever key is pressed, the notice stays for just as long as the address 
   tab = open_office("/?case=6&desk=x&strict=3")
   opened = tab.address()
   tab.press(keys)
-  if tab.count(css(".drawer")) > 0 { tab.click(css("dialog li:nth-child(2) button")) }
+  if tab.count(css(".drawer")) > 0 { tab.click(drawer(2)) }
   expect tab.count(css(".toast")) == if tab.address() == opened { 1 } else { 0 }
 }
 
@@ -141,7 +133,7 @@ test "the notice lasts ten seconds, and doesn't come back with the desk that it 
     wait(2s)
   } else {
     for key in ["n", "c"] { tab.press(key) }
-    tab.click(css("dialog li:nth-child(2) button"))
+    tab.click(drawer(2))
   }
 
   expect tab.address() == "/?case=2&desk=7" and notices(tab) == ""

@@ -1,15 +1,23 @@
 import test_tabs { BrowserTab, becomes_true, css, wait }
 import ./helpers/desks { deal_of }
-import ./helpers/playing { follow_plan, open_office, stamp_at }
-import ./helpers/reading { impressions, number, offset }
+import ./helpers/playing { follow_plan, open_by_quarters, open_office, stamp_at }
+import ./helpers/reading { impressions, ink_spent, number, offset }
 import ./rules/application { Application }
 import ./rules/geometry { Point }
 import ./rules/slips { is_sound }
 
 with test_tabs
 
-fn obey(tab: BrowserTab) {
+fn wait_for_chalk(tab: BrowserTab) {
   expect becomes_true(15s, () => tab.texts(css(".chalk text")) == ["now"])
+}
+
+fn wait_for_grant(tab: BrowserTab) {
+  expect becomes_true(30s, () => tab.count(css(".permits li.valid:last-child")) == 1)
+}
+
+fn obey(tab: BrowserTab) {
+  wait_for_chalk(tab)
   stamp_at(tab, offset(tab, ".chalk"))
 }
 
@@ -50,14 +58,12 @@ test "the clerk admits to seeing no way" {
 test "the clerk finishes every case on screen, and hands back a clean desk and no seals" {
   set_time_limit(120s)
   number = each(1..=6)
-  tab = open_office("/?case={number}")
-  tab.set_frame_rate(10)
-  tab.press("3")
+  tab = open_by_quarters("/?case={number}")
   tab.click("Watch the clerk")
   ink = tab.texts(css(".ink-left"))
   tab.press("space")
   expect tab.texts(css(".ink-left")) == ink
-  expect becomes_true(30s, () => tab.count(css(".permits li.valid:last-child")) == 1)
+  wait_for_grant(tab)
   wait(2s)
   expect tab.count(css(".impression")) == 0 and tab.count(css(".notice")) == 0
   tab.click("Cases")
@@ -69,7 +75,7 @@ test "a dialog that's opened as the clerk finishes stays open" {
   tab = open_office("/")
   tab.press("3")
   tab.press("v")
-  expect becomes_true(30s, () => tab.count(css(".permits li.valid:last-child")) == 1)
+  wait_for_grant(tab)
   tab.click("How to play")
   wait(3s)
   tab.click("Understood")
@@ -81,7 +87,7 @@ test "the ring says \"now\" for no longer than the half second that the clerk al
   set_time_limit(120s)
   tab = open_office("/")
   tab.press("h")
-  expect becomes_true(15s, () => tab.texts(css(".chalk text")) == ["now"])
+  wait_for_chalk(tab)
   wait(600ms)
   expect tab.count(css(".chalk")) == 1 and tab.texts(css(".chalk text")) != ["now"]
 }
@@ -118,7 +124,7 @@ test "a press that's well inside the clerk's target doesn't hit a red box" {
   tab = open_office("/?case=6&desk=2")
   tab.press("h")
   off_center = target_radius(tab) * 2 / 3
-  expect becomes_true(15s, () => tab.texts(css(".chalk text")) == ["now"])
+  wait_for_chalk(tab)
   (x, y) = offset(tab, ".chalk")
   stamp_at(tab, (x, y + off_center))
   expect tab.texts(css(".remark")) == ["Approved A and B. Couldn’t renew D without a valid permit."]
@@ -127,13 +133,11 @@ test "a press that's well inside the clerk's target doesn't hit a red box" {
 test "the whole of the clerk's target is good, out to each of its edges" {
   set_time_limit(240s)
   (case, across, down) = each((2, -1, 0), (3, 0, -1), (5, 1, 0), (6, 0, 1))
-  tab = open_office("/?case={case}")
-  tab.set_frame_rate(10)
-  tab.press("3")
+  tab = open_by_quarters("/?case={case}")
   tab.press("h")
   radius = target_radius(tab)
   for _ in deal_of(case).plan {
-    expect becomes_true(15s, () => tab.texts(css(".chalk text")) == ["now"])
+    wait_for_chalk(tab)
     (x, y) = offset(tab, ".chalk")
     stamp_at(tab, (x + across * radius, y + down * radius))
   }
@@ -149,7 +153,7 @@ fn spot_radius(tab: BrowserTab) -> Int { number(tab, ".chalk .spot", "r") }
 // whole quarter of an office hour early or late.
 fn follow_unsteadily(tab: BrowserTab, presses: Int, radius: Int) {
   for done in 0..presses {
-    expect becomes_true(15s, () => tab.texts(css(".chalk text")) == ["now"])
+    wait_for_chalk(tab)
     if done % 2 == 1 { wait(200ms) }
     expect tab.texts(css(".chalk text")) == ["now"] and spot_radius(tab) == radius
     (x, y) = offset(tab, ".chalk")
@@ -171,9 +175,7 @@ test "every spot is as large as its room, and pressing that far off, early or la
     ("/?case=3&desk=3056", 4, 12),
   )
 
-  tab = open_office(address)
-  tab.set_frame_rate(10)
-  tab.press("3")
+  tab = open_by_quarters(address)
   tab.press("h")
   follow_unsteadily(tab, presses, radius)
   wait(2s)
@@ -182,12 +184,10 @@ test "every spot is as large as its room, and pressing that far off, early or la
 
 test "on its own turn the clerk has 30 units of room at every press" {
   set_time_limit(120s)
-  tab = open_office("/?case=6")
-  tab.set_frame_rate(10)
-  tab.press("3")
+  tab = open_by_quarters("/?case=6")
   tab.click("Watch the clerk")
-  expect becomes_true(30s, () => tab.count(css(".permits li.valid:last-child")) == 1)
-  expect tab.count(css(".drops .spent")) == 4
+  wait_for_grant(tab)
+  expect ink_spent(tab) == 4
   deal = deal_of(6)
   expect is_sound(Application(deal.paperwork), deal.plan, :ample)
 

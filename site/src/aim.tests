@@ -1,13 +1,13 @@
 // The stamp is all that a player has to aim by, since the pointer is hidden over the desk.
 import random
 import test_tabs { BrowserTab, becomes_true, css, wait }
-import ./helpers/playing { open_by_quarters, pm, wait_until }
-import ./helpers/reading { impressions, offset }
+import ./helpers/playing {
+  click_in_place, open_by_quarters, pm, point_at, point_in_window, steer_for_a_moment, tap_at,
+  use_up_ink, wait_until,
+}
+import ./helpers/reading { Pixel, desk_box, impressions, ink_spent, middle_of, offset, pixel_at }
 
 with test_tabs
-
-// A place in the window.
-data Pixel { x: F64, y: F64 }
 
 fn open_window(address: Str, width: Int = 1440, height: Int = 800) -> BrowserTab {
   tab = open_by_quarters(address)
@@ -15,26 +15,8 @@ fn open_window(address: Str, width: Int = 1440, height: Int = 800) -> BrowserTab
   tab
 }
 
-fn middle_of(tab: BrowserTab, target: Str) -> Pixel {
-  box = tab.bounding_box(target)
-  Pixel { x: box.x + box.width / 2.0, y: box.y + box.height / 2.0 }
-}
-
-fn pixel_at(tab: BrowserTab, point: (Int, Int)) -> Pixel {
-  surface = tab.bounding_box(css("#surface"))
-  scale = surface.width / 2400.0
-  Pixel { x: surface.x + F64(point.0) * scale, y: surface.y + F64(point.1) * scale }
-}
-
-// It may be over anything, and while a dialog is open, it's over that or its backdrop.
-fn move_mouse(tab: BrowserTab, to: Pixel) {
-  target = css(if tab.count(css("dialog")) > 0 { "dialog" } else { ".office" })
-  box = tab.bounding_box(target)
-  tab.point_at(target, to.x - box.x, to.y - box.y)
-}
-
 fn point_mouse(tab: BrowserTab, point: (Int, Int)) -> Pixel {
-  tab.point_at(css("#surface"), F64(point.0), F64(point.1))
+  point_at(tab, point)
   pixel_at(tab, point)
 }
 
@@ -47,7 +29,7 @@ fn is_stamp_under(tab: BrowserTab, mouse: Pixel) -> Bool {
 
 // Where the marks of the latest press lie on the desk, whether it's real or in pencil.
 fn latest_marks(tab: BrowserTab) -> List<(Int, Int)> {
-  latest = "{tab.count(css(".drops .spent"))}"
+  latest = "{ink_spent(tab)}"
   var points = List<(Int, Int)>()
   for form, marks in impressions(tab) {
     (left, top) = offset(tab, ".sheet.form-{form}")
@@ -65,28 +47,11 @@ fn latest_marks(tab: BrowserTab) -> List<(Int, Int)> {
 
 // Clicks without moving the mouse, and expects a press just where the stamp was shown.
 fn expect_true_click(tab: BrowserTab) {
-  (shown, spent) = (stamp(tab), tab.count(css(".drops .spent")))
-  tab.pointer_down()
-  tab.pointer_up()
-  expect tab.count(css(".drops .spent")) == spent + 1
+  (shown, spent) = (stamp(tab), ink_spent(tab))
+  click_in_place(tab)
+  expect ink_spent(tab) == spent + 1
   marks = latest_marks(tab)
   expect not marks.is_empty() and marks.all(mark => mark == shown)
-}
-
-fn steer(tab: BrowserTab, key: Str) {
-  tab.key_down(key)
-  wait(300ms)
-  tab.key_up(key)
-}
-
-fn use_up_ink(tab: BrowserTab) {
-  while tab.count(css(".file")) == 0 {
-    tab.press("space")
-    wait(300ms)
-  }
-
-  // The file slides into its place.
-  wait(1s)
 }
 
 test "after leaving the pencil with the mouse still, a click does what the stamp foretold" {
@@ -122,18 +87,18 @@ fn shift_desk(tab: BrowserTab, shift: Shift) -> Pixel {
     }
     :applying_again => {
       use_up_ink(tab)
+      wait(3s)  // The file comes, and slides into its place.
       button = middle_of(tab, "Apply again")
       tab.click("Apply again")
       wait(1s)
       return button
     }
     :scrolling => {
-      top = tab.bounding_box(css("#surface")).y
-      tab.point_at(css("#surface"), 1200.0, 900.0)
-      middle = pixel_at(tab, (1200, 900))
+      top = desk_box(tab).y
+      middle = point_mouse(tab, (1200, 900))
       tab.scroll_by(css("#surface"), 0.0, 100.0)
       wait(200ms)
-      expect tab.bounding_box(css("#surface")).y < top - 10.0
+      expect desk_box(tab).y < top - 10.0
       return middle
     }
   }
@@ -149,7 +114,7 @@ test "once the desk has shifted under a still mouse, a click is true and a nudge
   expect is_stamp_under(tab, mouse)
   if each(true, false) { return expect_true_click(tab) }
   before = stamp(tab)
-  move_mouse(tab, Pixel { ..mouse, x: mouse.x + 1.0 })
+  point_in_window(tab, Pixel { ..mouse, x: mouse.x + 1.0 })
   expect 0 < stamp(tab).0 - before.0 < 10 and (stamp(tab).1 - before.1).abs() < 10
 }
 
@@ -159,7 +124,7 @@ test "after a dialog the stamp is under the mouse, and a click is true then or a
   _ = point_mouse(tab, (300, 300))
   tab.press("?")
   mouse = pixel_at(tab, (200, 1500))
-  move_mouse(tab, mouse)
+  point_in_window(tab, mouse)
   tab.press("escape")
   expect is_stamp_under(tab, mouse)
   expect_true_click(tab)
@@ -175,7 +140,7 @@ test "a stamp that's been steered stays until the mouse moves, and a finger pres
   set_time_limit(120s)
   tab = open_window("/")
   mouse = point_mouse(tab, (1200, 900))
-  steer(tab, "left")
+  steer_for_a_moment(tab, "left")
   steered = stamp(tab)
   expect steered.0 < 1150
   for key in ["l", "escape", "p"] { tab.press(key) }
@@ -185,33 +150,31 @@ test "a stamp that's been steered stays until the mouse moves, and a finger pres
   wait(600ms)
   expect stamp(tab) == steered
   moved = Pixel { ..mouse, y: mouse.y + 1.0 }
-  move_mouse(tab, moved)
+  point_in_window(tab, moved)
   expect is_stamp_under(tab, moved)
-  tab.finger_down(css("#surface"), 600.0, 600.0)
-  tab.finger_up()
-  expect tab.count(css(".drops .spent")) == 2 and latest_marks(tab).first() == (600, 600)
+  tap_at(tab, (600, 600))
+  expect ink_spent(tab) == 2 and latest_marks(tab).first() == (600, 600)
 }
 
 const keys: List<Text> = ["l", "l", "escape", "escape", "p", "n", "r", "v", "?", "x", "."]
 const windows: List<(Int, Int)> = [(1440, 800), (1366, 650), (1920, 950), (844, 390), (700, 1000)]
 
 fn is_over_desk(tab: BrowserTab, mouse: Pixel) -> Bool {
-  surface = tab.bounding_box(css("#surface"))
+  surface = desk_box(tab)
   surface.x < mouse.x < surface.x + surface.width
     and surface.y < mouse.y < surface.y + surface.height
 }
 
 // It may only resume, or find the stamp re-inking. Returns whether it was a press.
 fn click_is_true_if_a_press(tab: BrowserTab) -> Bool {
-  (shown, spent) = (stamp(tab), tab.count(css(".drops .spent")))
-  tab.pointer_down()
-  tab.pointer_up()
+  (shown, spent) = (stamp(tab), ink_spent(tab))
+  click_in_place(tab)
   if tab.count(css(".cross.chosen")) > 0 {
     expect offset(tab, ".cross.chosen") == shown
     return true
   }
 
-  if tab.count(css(".drops .spent")) == spent { return false }
+  if ink_spent(tab) == spent { return false }
   expect latest_marks(tab).first() == shown
   true
 }
@@ -231,11 +194,11 @@ test "whatever is done, the stamp is under the mouse or where it was steered, an
           y: F64(window.1 * (5 + draws.below(90)) / 100),
         }
 
-        move_mouse(tab, mouse)
+        point_in_window(tab, mouse)
         steered_to = none
       }
       2 if has_stamp => {
-        steer(tab, if draws.below(2) == 0 { "left" } else { "down" })
+        steer_for_a_moment(tab, if draws.below(2) == 0 { "left" } else { "down" })
         steered_to = stamp(tab)
       }
       3 => {

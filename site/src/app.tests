@@ -1,8 +1,12 @@
 import test_tabs { css, open_tab, wait }
 import ./cases/cases { cases }
 import ./helpers/desks { deal_of }
-import ./helpers/playing { follow_plan, open_office, stamp_and_read_back, stamp_at, stamp_box }
-import ./helpers/reading { box_middle, drawn_area, number, offset, time_of_day }
+import ./helpers/playing {
+  follow_plan, open_office, point_at, stamp_and_read_back, stamp_at, stamp_box, tap_at,
+}
+import ./helpers/reading {
+  box_middle, desk_box, drawn_area, ink_spent, number, offset, standings, time_of_day,
+}
 import ./rules/layout { Field }
 import ./rules/office_time { hour }
 
@@ -51,8 +55,7 @@ test "after a grant, no box is lit as useful, and nor is the stamp's ring" {
   set_time_limit(120s)
   tab = open_office("/")
   follow_plan(tab, deal_of(1))
-  (x, y) = box_middle(tab, 3, "renew")
-  tab.point_at(css("#surface"), F64(x), F64(y))
+  point_at(tab, box_middle(tab, 3, "renew"))
   expect tab.texts(css(".remark")) == ["Approved D."]
   expect tab.count(css(".lit.useful, .sight.good")) == 0 and tab.count(css(".lit.dangerous")) == 4
 }
@@ -61,18 +64,16 @@ test "the docket counts a permit down until it expires" {
   set_time_limit(120s)
   tab = open_office("/")
   tab.set_frame_rate(10)
-  expect tab.texts(css(".standing")) == ["ready to approve", "needs A", "needs A", "needs B and C"]
+  expect standings(tab) == ["ready to approve", "needs A", "needs A", "needs B and C"]
   expect tab.is_visible("The clerk does it in 3.")
   stamp_box(tab, 0, "approve")
   expect tab.texts(css(".remark")) == ["Approved A."]
-  expect tab.texts(css(".ink-left")) == ["Ink for 5 presses"]
-    and tab.count(css(".drops .spent")) == 1
+  expect tab.texts(css(".ink-left")) == ["Ink for 5 presses"] and ink_spent(tab) == 1
   wait(9500ms)
-  expect tab.texts(css(".standing"))[..3]
-    == ["valid for 9 hours", "ready to approve", "ready to approve"]
+  expect standings(tab)[..3] == ["valid for 9 hours", "ready to approve", "ready to approve"]
   expect tab.attribute(css(".valid .time-left"), "style")?.contains("width: 47.") == true
   wait(9s)
-  expect tab.texts(css(".standing"))[..2] == ["expired, ready to approve", "needs A"]
+  expect standings(tab)[..2] == ["expired, ready to approve", "needs A"]
 }
 
 test "a double click costs one drop of ink, and a right click costs none" {
@@ -93,7 +94,7 @@ test "the red box cancels a permit, and the page says when the ink can't last" {
   }
 
   stamp_box(tab, 0, "cancel")
-  expect tab.texts(css(".standing"))[0] == "canceled, ready to approve"
+  expect standings(tab)[0] == "canceled, ready to approve"
   expect tab.has_text(css(".remark"), "There isn’t enough ink left to finish.")
 }
 
@@ -110,20 +111,17 @@ test "the biggest case fits a phone's width and a laptop's height" {
 test "a finger stamps where it lands on a small desk" {
   tab = open_office("/")
   tab.resize(390, 800)
-  (x, y) = box_middle(tab, 0, "approve")
-  tab.finger_down(css("#surface"), F64(x), F64(y))
-  tab.finger_up()
+  tap_at(tab, box_middle(tab, 0, "approve"))
   expect tab.texts(css(".remark")) == ["Approved A."] and tab.is_visible("Ink for 5 presses")
 }
 
 test "the ring says what a press would do, and gold shows where it would do two things" {
   set_time_limit(120s)
   tab = open_office("/?case=3")
-  (x, y) = box_middle(tab, 0, "cancel")
-  tab.point_at(css("#surface"), F64(x), F64(y))
+  point_at(tab, box_middle(tab, 0, "cancel"))
   expect tab.count(css(".sight.ruinous")) == 1 and tab.count(css(".sight.good")) == 0
   press = deal_of(3).plan[0]
-  tab.point_at(css("#surface"), F64(press.point.x), F64(press.point.y))
+  point_at(tab, (press.point.x, press.point.y))
   wait(Duration.from_ms(press.time * 1000 / hour))
   expect tab.texts(css(".sight.good .tally")) == ["×2"]
   (left, top) = (number(tab, ".overlap", "x"), number(tab, ".overlap", "y"))
@@ -190,7 +188,7 @@ test "on the screen itself, each new mark is beneath the pointer and the stamp's
   tab = open_office("/?case=6")
   tab.resize(width, height)
   wait(1700ms)
-  surface = tab.bounding_box(css("#surface"))
+  surface = desk_box(tab)
   expect (surface.width * 0.75 - surface.height).abs() < 0.5
   stamp_at(tab, (1000, 900))
   dots = tab.bounding_boxes(css(".impression .center, .sight .dot"))
@@ -205,7 +203,7 @@ test "on the screen itself, each box is printed and lit where the rules have it"
   set_time_limit(120s)
   tab = open_office("/")
   tab.press("r")
-  surface = tab.bounding_box(css("#surface"))
+  surface = desk_box(tab)
   scale = 2400.0 / surface.width
   for index, form in deal_of(1).paperwork.forms {
     for field in Field.all {
@@ -253,7 +251,7 @@ test "a small phone that's held sideways shows the bottom of the desk" {
   set_time_limit(120s)
   tab = open_office("/")
   tab.resize(640, 360)
-  surface = tab.bounding_box(css("#surface"))
+  surface = desk_box(tab)
   expect surface.y + surface.height <= 360.0
 }
 
@@ -264,7 +262,7 @@ test "the whole desk shows, at a size that can be played, in a window of any sha
   for width in [320, 568, 640, 667, 844, 1000, 1366, 2560] {
     for height in [280, 360, 500, 700, 1024, 1440] {
       tab.resize(width, height)
-      surface = tab.bounding_box(css("#surface"))
+      surface = desk_box(tab)
       expect surface.x >= 0.0 and surface.x + surface.width <= F64(width)
       expect surface.y >= 0.0 and surface.y + surface.height <= F64(height)
       expect surface.width >= 240.0

@@ -1,6 +1,9 @@
 import test_tabs { BrowserTab, css, wait }
-import ./helpers/playing { open_office, stamp_at }
-import ./helpers/reading { time_of_day }
+import ./helpers/playing {
+  click_in_place, drawer, open_office, point_at, point_in_window, stamp_at, tap_at, tap_in_window,
+  use_up_ink,
+}
+import ./helpers/reading { Pixel, desk_box, ink_spent, middle_of, time_of_day }
 
 with test_tabs
 
@@ -8,7 +11,7 @@ test "a double click on a case opens it with all its ink" {
   set_time_limit(120s)
   tab = open_office("/")
   tab.click("Cases")
-  tab.double_click(css("dialog li:nth-child(2) button"))
+  tab.double_click(drawer(2))
   expect tab.texts(css(".ink-left")) == ["Ink for 4 presses"]
 }
 
@@ -27,27 +30,21 @@ fn uncover_desk(tab: BrowserTab, cover: Cover, is_finger: Bool) -> (Int, Int) {
     :guidance => tab.press("?")
     :offices => tab.press("s")
     :file => {
-      for _ in 0..4 {
-        tab.press("space")
-        wait(600ms)
-      }
-
-      wait(2s)
+      use_up_ink(tab)
+      wait(3s)  // The file comes, and slides into its place.
     }
   }
 
-  button = tab.bounding_box(cover.button)
+  button = middle_of(tab, cover.button)
   if is_finger { tab.tap(cover.button) } else { tab.click(cover.button) }
-  surface = tab.bounding_box(css("#surface"))
-  x = (button.x + button.width / 2.0 - surface.x) * 2400.0 / surface.width
-  y = (button.y + button.height / 2.0 - surface.y) * 1800.0 / surface.height
+  surface = desk_box(tab)
+  x = (button.x - surface.x) * 2400.0 / surface.width
+  y = (button.y - surface.y) * 1800.0 / surface.height
   (x.round().to_int() else panic("no desk"), y.round().to_int() else panic("no desk"))
 }
 
 fn touch_desk(tab: BrowserTab, point: (Int, Int), is_finger: Bool) {
-  if not is_finger { return stamp_at(tab, point) }
-  tab.finger_down(css("#surface"), F64(point.0), F64(point.1))
-  tab.finger_up()
+  if is_finger { tap_at(tab, point) } else { stamp_at(tab, point) }
 }
 
 test "a click on a desk that has just come back is a press, unless it's half of a double click" {
@@ -61,7 +58,7 @@ test "a click on a desk that has just come back is a press, unless it's half of 
   (x, y) = uncover_desk(tab, cover, is_finger)
   wait(delay)
   touch_desk(tab, (x + distance, y), is_finger)
-  expect tab.count(css(".drops .spent")) == presses
+  expect ink_spent(tab) == presses
 }
 
 test "two quick clicks on the desk itself are two presses, once the stamp has re-inked" {
@@ -73,20 +70,16 @@ test "two quick clicks on the desk itself are two presses, once the stamp has re
     wait(300ms)
   }
 
-  expect tab.count(css(".drops .spent")) == 2
+  expect ink_spent(tab) == 2
 }
 
 test "a double click beside a dialog closes it, and doesn't stamp the desk" {
   set_time_limit(120s)
   tab = open_office("/")
-  tab.point_at(css("#surface"), 200.0, 900.0)
+  point_at(tab, (200, 900))
   tab.press("c")
-  for _ in 0..2 {
-    tab.pointer_down()
-    tab.pointer_up()
-  }
-
-  expect tab.count(css("dialog")) == 0 and tab.count(css(".drops .spent")) == 0
+  for _ in 0..2 { click_in_place(tab) }
+  expect tab.count(css("dialog")) == 0 and ink_spent(tab) == 0
 }
 
 test "a double click or tap on a paused desk only sets it going" {
@@ -127,7 +120,7 @@ test "whatever state the page is in, a double click costs no more ink than its f
       spent = List.filled_by(2, _ => {
         touch_left_of_desk(tab, is_finger)
         wait(100ms)
-        tab.count(css(".drops .spent"))
+        ink_spent(tab)
       })
 
       expect spent[1] == spent[0]
@@ -138,15 +131,8 @@ test "whatever state the page is in, a double click costs no more ink than its f
 
 // This part of the window has the desk in it, or else the backdrop of a dialog.
 fn touch_left_of_desk(tab: BrowserTab, is_finger: Bool) {
-  target = css(if tab.count(css("dialog")) > 0 { "dialog" } else { ".office" })
-  box = tab.bounding_box(target)
-  (x, y) = (120.0 - box.x, 400.0 - box.y)
-  if is_finger {
-    tab.finger_down(target, x, y)
-    tab.finger_up()
-  } else {
-    tab.point_at(target, x, y)
-    tab.pointer_down()
-    tab.pointer_up()
-  }
+  at = Pixel { x: 120.0, y: 400.0 }
+  if is_finger { return tap_in_window(tab, at) }
+  point_in_window(tab, at)
+  click_in_place(tab)
 }

@@ -1,5 +1,5 @@
 import test_tabs { BrowserTab, css, open_tab, wait }
-import ./helpers/playing { open_office }
+import ./helpers/playing { open_office, use_up_ink }
 import ./helpers/reading { offset }
 
 with test_tabs
@@ -63,12 +63,7 @@ test "Space works a button that has the focus, and doesn't stamp" {
 
 test "starting over just as a case closes keeps the file away" {
   tab = open_office("/?case=2")
-  for _ in 0..4 {
-    wait(600ms)
-    tab.press("space")
-  }
-
-  expect tab.is_visible("Ink for 0 presses")
+  use_up_ink(tab)
   tab.press("r")
   wait(3s)
   expect tab.count(css(".file")) == 0 and tab.is_visible("Ink for 4 presses")

@@ -1,7 +1,7 @@
 import test_tabs { BrowserTab, css, open_blank_tab, open_tab, wait }
 import ./cases/cases { cases }
 import ./helpers/desks { deal_of }
-import ./helpers/playing { follow_plan, open_office, stamp_at }
+import ./helpers/playing { drawer, follow_plan, open_case, open_office, stamp_at }
 import ./helpers/reading { offset }
 import ./rules/office_time { hour }
 
@@ -11,7 +11,7 @@ fn heading(tab: BrowserTab) -> List<Text> { tab.texts(css(".docket h2")) }
 
 fn seals_in_cabinet(tab: BrowserTab, case: Int) -> Int {
   tab.click("Cases")
-  count = tab.count(css("dialog li:nth-child({case}) .earned"))
+  count = tab.count(css(".drawers li:nth-child({case}) .earned"))
   tab.click("Close")
   count
 }
@@ -58,17 +58,15 @@ test "the cabinet stops the clock, and opens any case" {
   before = offset(tab, ".sheet.form-0")
   wait(1s)
   expect offset(tab, ".sheet.form-0") == before
-  tab.click(css("dialog li:nth-child(6) button"))
+  tab.click(drawer(6))
   expect heading(tab) == ["Some peace"] and tab.count(css(".sheet")) == 8
-  tab.click("Cases")
-  tab.click(css("dialog li:nth-child(1) button"))
+  open_case(tab, 1)
   expect tab.count(css(".sheet")) == 4 and tab.count(css("dialog")) == 0
 }
 
 test "the keys work the stamp straight after a case is chosen" {
   tab = open_office("/")
-  tab.click("Cases")
-  tab.click(css("dialog li:nth-child(2) button"))
+  open_case(tab, 2)
   tab.press("space")
   expect tab.is_visible("Ink for 3 presses")
 }

@@ -2,14 +2,15 @@
 import test_tabs { BrowserTab, becomes_true, css, open_tab, wait }
 import ./helpers/desks { deal_of }
 import ./helpers/playing {
-  follow_plan, go_to, open_by_quarters, open_office, play, pm, shed_plan, stamp_at, wait_until,
+  follow_plan, go_to, open_by_quarters, open_case, open_office, play, pm, shed_plan, stamp_at,
+  wait_until,
 }
-import ./helpers/reading { corners, hours }
+import ./helpers/reading { corners, hours, standings }
 import ./rules/office { Office }
 
 with test_tabs
 
-fn standing_of_a(tab: BrowserTab) -> Text { tab.texts(css(".standing"))[0] }
+fn standing_of_a(tab: BrowserTab) -> Text { standings(tab)[0] }
 
 fn strictness(tab: BrowserTab) -> List<Text> { tab.texts(css(".strictness")) }
 
@@ -61,8 +62,7 @@ test "an address's strictness lasts until a case is opened" {
   tab.click("New desk")
   expect hours(tab) == strict and tab.address().ends_with("&strict=2")
   expect not tab.address().contains("desk=7&")
-  tab.click("Cases")
-  tab.click(css("dialog li:nth-child(2) button"))
+  open_case(tab, 2)
   expect hours(tab) == [9, 8, 8, 8, 24] and tab.address() == "/?case=2&desk=7"
   expect strictness(tab).is_empty()
 }
@@ -102,7 +102,7 @@ test "the clerk's turn has the extra press that a stricter office takes" {
   tab = open_by_quarters("/?case=3&strict=2")
   expect tab.is_visible("The clerk does it in 5.")
   tab.click("Watch the clerk")
-  expect becomes_true(60s, () => tab.texts(css(".standing"))[5] == "valid for 22 hours")
+  expect becomes_true(60s, () => standings(tab)[5] == "valid for 22 hours")
   expect tab.is_visible("Ink for 0 presses")
 }
 

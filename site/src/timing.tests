@@ -1,7 +1,9 @@
 // What the page's clock does to a press: a change of pace, a stop, and the moment of an expiry.
 import test_tabs { BrowserTab, css, wait }
-import ./helpers/playing { open_office, stamp_and_read_back, stamp_at, stamp_box }
-import ./helpers/reading { box_middle, corners, impressions, time_of_day }
+import ./helpers/playing {
+  open_by_quarters, open_office, point_at, stamp_and_read_back, stamp_at, stamp_box,
+}
+import ./helpers/reading { box_middle, corners, impressions, standings, time_of_day }
 
 with test_tabs
 
@@ -56,7 +58,7 @@ fn approve_first_form(tab: BrowserTab) {
   tab.set_frame_rate(10)
   wait(4s)
   stamp_box(tab, 0, "approve")
-  expect tab.texts(css(".standing"))[0] == "valid for 18 hours"
+  expect standings(tab)[0] == "valid for 18 hours"
 }
 
 test "a permit counts on its last frame, and not on the next" {
@@ -70,11 +72,10 @@ test "a permit counts on its last frame, and not on the next" {
   tab = open_office("/")
   approve_first_form(tab)
   wait(if is_late { 18s } else { 17900ms })
-  expect tab.texts(css(".standing"))[0]
-    == if is_late { "expired, ready to approve" } else { "valid for 1 hour" }
+  expect standings(tab)[0] == if is_late { "expired, ready to approve" } else { "valid for 1 hour" }
   expect tab.count(css(".lit.useful.form-{form}.{field}")) == if is_late { 0 } else { 1 }
   (x, y) = box_middle(tab, form, field)
-  tab.point_at(css("#surface"), F64(x), F64(y))
+  point_at(tab, (x, y))
   expect tab.count(css(".permits .valid, .sight.good")) == if is_late { 0 } else { 2 }
   stamp_at(tab, (x, y))
   expect tab.texts(css(".remark")) == [if is_late { too_late } else { in_time }]
@@ -87,7 +88,7 @@ test "a permit doesn't run out while the desk is stopped" {
   approve_first_form(tab)
   stop_for(tab, stop, 30s)
   wait(1500ms)
-  expect tab.texts(css(".standing"))[0] == "valid for 17 hours"
+  expect standings(tab)[0] == "valid for 17 hours"
 }
 
 test "however long a tab was hidden, the desk moves on by only a tenth of a second" {
@@ -103,9 +104,7 @@ test "however long a tab was hidden, the desk moves on by only a tenth of a seco
 }
 
 test "the day and time are printed beside the clock" {
-  tab = open_office("/")
-  tab.set_frame_rate(10)
-  tab.press("3")
+  tab = open_by_quarters("/")
   expect time_of_day(tab) == "Monday 12:00 pm"
   wait(5s)
   expect time_of_day(tab) == "Tuesday 12:30 am"

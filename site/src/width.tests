@@ -1,5 +1,6 @@
 // The page fits any width from 320 up.
-import test_tabs { BrowserTab, css, open_blank_tab, wait }
+import test_tabs { BrowserTab, becomes_true, css, open_blank_tab }
+import ./helpers/playing { use_up_ink }
 
 with test_tabs
 
@@ -14,9 +15,9 @@ fn open_screen(screen: Screen, has_touch_screen: Bool) -> BrowserTab {
   match screen {
     :play => {}
     :pencil => for key in ["l", "space"] { tab.press(key) }
-    :file => while tab.count(css(".file")) == 0 {
-      tab.press("space")
-      wait(600ms)
+    :file => {
+      use_up_ink(tab)
+      expect becomes_true(2s, () => tab.count(css(".file")) == 1)
     }
   }
 

@@ -1,5 +1,5 @@
 // Reads the page by what it draws, and not by what the rules know.
-import test_tabs { BrowserTab, css }
+import test_tabs { BoundingBox, BrowserTab, css }
 import ../rules/geometry { Rect, rect }
 
 pub fn number(tab: BrowserTab, selector: Str, attribute: Str) -> Int {
@@ -63,3 +63,28 @@ pub fn time_of_day(tab: BrowserTab) -> Text { tab.texts(css(".time-of-day")).joi
 pub fn outcomes(tab: BrowserTab) -> List<Text> { tab.texts(css(".plan .outcome")) }
 
 pub fn verdict(tab: BrowserTab) -> Text { tab.texts(css(".plan-verdict")).join("") }
+
+pub fn ink_spent(tab: BrowserTab) -> Int { tab.count(css(".drops .spent")) }
+
+// What the docket says of each permit, from A on.
+pub fn standings(tab: BrowserTab) -> List<Text> { tab.texts(css(".standing")) }
+
+// What the page says about its address, or "" if it says nothing.
+pub fn notices(tab: BrowserTab) -> Text { tab.texts(css(".toast")).join(" ") }
+
+// A place in the window.
+pub data Pixel { x: F64, y: F64 }
+
+// Where the desk is in the window.
+pub fn desk_box(tab: BrowserTab) -> BoundingBox { tab.bounding_box(css("#surface")) }
+
+pub fn pixel_at(tab: BrowserTab, point: (Int, Int)) -> Pixel {
+  surface = desk_box(tab)
+  scale = surface.width / 2400.0
+  Pixel { x: surface.x + F64(point.0) * scale, y: surface.y + F64(point.1) * scale }
+}
+
+pub fn middle_of(tab: BrowserTab, target: Str) -> Pixel {
+  box = tab.bounding_box(target)
+  Pixel { x: box.x + box.width / 2.0, y: box.y + box.height / 2.0 }
+}

@@ -1,6 +1,6 @@
 import test_tabs { css, wait }
 import ../helpers/desks { deal_of }
-import ../helpers/playing { follow_plan, open_office, stamp_at, stamp_box }
+import ../helpers/playing { follow_plan, open_office, stamp_at, stamp_box, use_up_ink }
 import ../helpers/reading { impressions, offset }
 
 with test_tabs
@@ -26,11 +26,8 @@ test "running out of ink gets a refusal, and applying again gives clean forms" {
   set_time_limit(120s)
   tab = open_office("/")
   start = offset(tab, ".sheet.form-0")
-  for _ in 0..6 {
-    stamp_at(tab, (5, 5))
-    wait(600ms)
-  }
-
+  stamp_at(tab, (5, 5))
+  use_up_ink(tab)
   wait(2s)
   expect tab.texts(css(".file h2")) == ["Refused"] and tab.count(css(".seals .earned")) == 0
   expect tab.texts(css(".figures dd")) == ["6", "3", "0", "0"]

@@ -1,17 +1,11 @@
 import test_tabs { BrowserTab, css, wait }
 import ../helpers/playing {
-  open_by_quarters, open_office, pencil_in, play, pm, shed_plan, stamp_at, wait_until,
+  ask_for, drawer, open_by_quarters, open_office, pencil_in, play, pm, shed_plan, stamp_at,
+  wait_until,
 }
-import ../helpers/reading { corners, hours, outcomes, time_of_day, verdict }
+import ../helpers/reading { corners, desk_box, hours, outcomes, time_of_day, verdict }
 
 with test_tabs
-
-fn choice(strictness: Int) -> Text { "dialog li:nth-child({strictness + 1}) button" }
-
-fn ask_for(tab: BrowserTab, strictness: Int) {
-  tab.click("Strictness")
-  tab.click(css(choice(strictness)))
-}
 
 test "case 1 is the same desk when it's 3 hours stricter, and the shed plan earns three seals" {
   set_time_limit(120s)
@@ -83,13 +77,13 @@ fn ask_by(tab: BrowserTab, means: Means, strictness: Int) {
     :mouse => ask_for(tab, strictness)
     :finger(_, _) => {
       tab.tap("Strictness")
-      tab.tap(css(choice(strictness)))
+      tab.tap(drawer(strictness + 1))
     }
     :keys => {
       tab.press("s")
       expect tab.is_focused(css("dialog [aria-current]"))
       for _ in 0..strictness {
-        if not tab.is_focused(css(choice(strictness))) { tab.press("tab") }
+        if not tab.is_focused(drawer(strictness + 1)) { tab.press("tab") }
       }
 
       tab.press("enter")
@@ -113,7 +107,7 @@ test "asking for the same strictness changes nothing, and another starts over, b
   expect tab.is_visible("Ink for 6 presses") and hours(tab) == [16, 12, 12, 22]
 
   // The desk is on the screen, and has the keys.
-  expect tab.is_focused(css("#desk")) and tab.bounding_box(css("#surface")).y >= 0.0
+  expect tab.is_focused(css("#desk")) and desk_box(tab).y >= 0.0
 }
 
 test "an office where the clerk finds no way can't be chosen, and looking changes nothing" {
@@ -131,7 +125,7 @@ test "an office where the clerk finds no way can't be chosen, and looking change
     "3 hours stricter",
     "The clerk can’t find a way.",
   ]
-  expect tab.is_disabled(css(choice(3))) and tab.count(css("dialog :disabled")) == 1
+  expect tab.is_disabled(drawer(4)) and tab.count(css("dialog :disabled")) == 1
   wait(1s)
   tab.press("escape")
   expect time_of_day(tab) == "Monday 12:00 pm" and tab.is_visible("Ink for 5 presses")

@@ -1,8 +1,9 @@
 import test_tabs { BrowserTab, css, wait }
 import ../helpers/playing {
-  go_to, open_by_quarters, open_office, pencil_in, pm, shed_plan, stamp_at, wait_until,
+  go_to, open_by_quarters, open_office, pencil_in, pm, shed_plan, stamp_at, steer_for_a_moment,
+  tap_at, wait_until,
 }
-import ../helpers/reading { impressions, offset, outcomes, time_of_day, verdict }
+import ../helpers/reading { impressions, offset, outcomes, standings, time_of_day, verdict }
 
 with test_tabs
 
@@ -12,8 +13,6 @@ fn planned(address: Str, presses: [(Int, (Int, Int))]) -> BrowserTab {
   pencil_in(tab, presses)
   tab
 }
-
-fn standings(tab: BrowserTab) -> List<Text> { tab.texts(css(".standing")) }
 
 fn refused(forms: Str) -> Text { "Refused {forms}, for want of a valid prerequisite." }
 
@@ -135,9 +134,7 @@ test "keys alone put down eight presses, have a ninth refused, move one and rub 
 
   for _ in 0..2 { tab.press(",") }
   before = offset(tab, ".cross.chosen")
-  tab.key_down("left")
-  wait(300ms)
-  tab.key_up("left")
+  steer_for_a_moment(tab, "left")
   tab.press("enter")
   expect offset(tab, ".cross.chosen").0 < before.0 and outcomes(tab).size == 8
   tab.press("x")
@@ -145,11 +142,6 @@ test "keys alone put down eight presses, have a ninth refused, move one and rub 
   expect tab.texts(css(".when")).first() == "Monday 3:15 pm" and outcomes(tab).size == 6
   tab.press("escape")
   expect tab.is_visible("Resume") and tab.is_visible("Ink for 6 presses")
-}
-
-fn touch(tab: BrowserTab, x: F64) {
-  tab.finger_down(css("#surface"), x, 900.0)
-  tab.finger_up()
 }
 
 test "so does a finger on a phone, held either way" {
@@ -160,12 +152,12 @@ test "so does a finger on a phone, held either way" {
   tab.tap("Plan in pencil")
   for count in 1..=9 {
     tab.tap("Later")
-    touch(tab, 600.0)
+    tap_at(tab, (600, 900))
     expect outcomes(tab).size == min(count, 8) and tab.is_visible(too_many) == (count == 9)
   }
 
   tab.tap(css(".plan li:nth-child(2) .choose"))
-  touch(tab, 1200.0)
+  tap_at(tab, (1200, 900))
   expect (offset(tab, ".cross.chosen").0 - 1200).abs() < 8 and outcomes(tab).size == 8
   tab.tap("Rub out press 8")
   tab.tap("Done")

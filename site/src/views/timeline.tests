@@ -1,6 +1,6 @@
 import test_tabs { BrowserTab, becomes_true, css, wait }
 import ../helpers/desks { deal_of }
-import ../helpers/playing { follow_plan, go_to, open_office, pm }
+import ../helpers/playing { drawer, follow_plan, go_to, open_office, pm }
 import ../helpers/reading { offset, time_of_day }
 
 with test_tabs
@@ -87,7 +87,7 @@ test "a dialog leaves planning as it was, and choosing a case leaves it" {
   tab.press("escape")
   expect is_planning(tab)
   tab.press("c")
-  tab.click(css("dialog li:nth-child(2) button"))
+  tab.click(drawer(2))
   expect not is_planning(tab)
 }
 
