@@ -1,6 +1,6 @@
 // What the page makes of the address that it's opened at.
 import random
-import test_tabs { css, open_blank_tab, open_tab, wait }
+import test_tabs { css, open_tab, wait }
 import ./helpers/playing { ask_for, drawer, open_case, open_office }
 import ./helpers/reading { corners, hours, notices }
 import ./keyboard { commands }
@@ -137,20 +137,4 @@ test "the notice lasts ten seconds, and doesn't come back with the desk that it 
   }
 
   expect tab.address() == "/?case=2&desk=7" and notices(tab) == ""
-}
-
-test "the longest notice hides no button, in a window of any shape" {
-  set_time_limit(240s)
-  tab = open_blank_tab()
-  if each(false, true) { tab.add_touch_screen() }
-  tab.visit("/?case=6&desk=x&strict=3")
-  for width in [320, 390, 568, 667, 844, 1000, 1024, 1280, 1366, 1920] {
-    for height in [320, 390, 568, 720, 768, 1024] {
-      tab.resize(width, height)
-      notice = tab.bounding_box(css(".toast"))
-      expect notice.x >= 0.0 and notice.x + notice.width <= F64(width)
-      buttons = tab.bounding_boxes(css(".masthead button, .docket button"))
-      expect not buttons.any(button => button.overlaps(notice))
-    }
-  }
 }

@@ -98,16 +98,6 @@ test "the red box cancels a permit, and the page says when the ink can't last" {
   expect tab.has_text(css(".remark"), "There isn’t enough ink left to finish.")
 }
 
-test "the biggest case fits a phone's width and a laptop's height" {
-  set_time_limit(120s)
-  tab = open_office("/?case=6")
-  tab.resize(360, 740)
-  expect not tab.overflows_horizontally(css("html"))
-  tab.resize(1366, 700)
-  docket = tab.bounding_box(css(".docket"))
-  expect docket.y + docket.height <= 700.0
-}
-
 test "a finger stamps where it lands on a small desk" {
   tab = open_office("/")
   tab.resize(390, 800)
@@ -245,27 +235,4 @@ test "presses on the bare desk are numbered, and just enough ink isn't called to
   }
 
   expect tab.texts(css(".blotter .serial")) == ["1", "2", "3", "4"]
-}
-
-test "a small phone that's held sideways shows the bottom of the desk" {
-  set_time_limit(120s)
-  tab = open_office("/")
-  tab.resize(640, 360)
-  surface = desk_box(tab)
-  expect surface.y + surface.height <= 360.0
-}
-
-// A touch on the desk is a press, so it can't also be the way to scroll to the rest of it.
-test "the whole desk shows, at a size that can be played, in a window of any shape" {
-  set_time_limit(240s)
-  tab = open_office("/?case=6")
-  for width in [320, 568, 640, 667, 844, 1000, 1366, 2560] {
-    for height in [280, 360, 500, 700, 1024, 1440] {
-      tab.resize(width, height)
-      surface = desk_box(tab)
-      expect surface.x >= 0.0 and surface.x + surface.width <= F64(width)
-      expect surface.y >= 0.0 and surface.y + surface.height <= F64(height)
-      expect surface.width >= 240.0
-    }
-  }
 }

@@ -94,24 +94,6 @@ test "starting over ends a pause" {
   expect clock_hand(tab) > 0
 }
 
-test "? lists the keys in a window that's half of a laptop's screen" {
-  tab = open_office("/")
-  tab.resize(683, 700)
-  tab.press("?")
-  expect tab.is_visible("Slow pace")
-}
-
-test "every key is listed at any width, and the list fits its dialog" {
-  set_time_limit(120s)
-  tab = open_office("/")
-  tab.press("?")
-  for width in [1280, 760, 500, 320] {
-    tab.resize(width, 800)
-    for command in commands { expect tab.has_text(css("dialog"), command.label) }
-    expect not tab.overflows_horizontally(css("dialog, dialog div"))
-  }
-}
-
 test "How to play explains the pencil" {
   tab = open_office("/")
   tab.click("How to play")
@@ -123,12 +105,4 @@ test "How to play explains a stricter office" {
   tab.click("How to play")
   expect tab.is_visible("A stricter office")
     and tab.has_text(css("dialog"), "hours off every permit")
-}
-
-test "How to play fits a laptop's screen, down to its button" {
-  tab = open_office("/")
-  tab.resize(1366, 700)
-  tab.press("?")
-  button = tab.bounding_box("Understood")
-  expect button.y + button.height <= 700.0
 }

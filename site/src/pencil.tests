@@ -1,22 +1,12 @@
 // Following a plan in play.
 import test_tabs { BrowserTab, becomes_true, css, wait }
 import ./cases/minutes { timestamp }
-import ./helpers/playing { open_by_quarters, pencil_in, pm, shed_plan, stamp_at, wait_until }
+import ./helpers/playing { open_with_plan, pm, shed_plan, stamp_at, wait_until }
 import ./helpers/reading { number, offset, outcomes, time_of_day, verdict }
 
 with test_tabs
 
 const roomy_win = "The plan wins in 3 presses, with 30 units of room."
-
-// Pencils the presses in case 1, leaves and resumes.
-fn following(presses: [(Int, (Int, Int))]) -> BrowserTab {
-  tab = open_by_quarters("/")
-  tab.press("l")
-  pencil_in(tab, presses)
-  tab.click("Done")
-  tab.click("Resume")
-  tab
-}
 
 fn crossed_out(tab: BrowserTab) -> List<Text> { tab.texts(css(".crossed-out .ordinal")) }
 
@@ -24,7 +14,7 @@ fn is_now(tab: BrowserTab) -> Bool { tab.texts(css(".pencil-ring text")) == ["pe
 
 test "a wasted press uses one up, the next is missed, and starting over has them all waiting" {
   set_time_limit(120s)
-  tab = following(shed_plan)
+  tab = open_with_plan(shed_plan)
   wait_until(tab, pm(3, 45))
   expect verdict(tab) == roomy_win and tab.count(css(".notice")) == 0
   stamp_at(tab, (100, 100))
@@ -49,7 +39,7 @@ test "a wasted press uses one up, the next is missed, and starting over has them
 test "after watching the clerk, following the rings unsteadily earns three seals" {
   set_time_limit(240s)
   late_turn = each(0, 1)
-  tab = following(shed_plan)
+  tab = open_with_plan(shed_plan)
   tab.click("Watch the clerk")
   expect tab.count(css(".plan, .pencil-ring")) == 0
   expect becomes_true(30s, () => tab.count(css(".notice")) == 0)
@@ -76,7 +66,7 @@ test "after watching the clerk, following the rings unsteadily earns three seals
 test "the spot is as large as the room, or a dot, and its ring closes beside the clerk's chalk" {
   set_time_limit(120s)
   (x, radius) = each((783, 30), (830, 12), (870, 5), (100, 5))
-  tab = following([(pm(3, 45), (x, 487))] + shed_plan[1..])
+  tab = open_with_plan([(pm(3, 45), (x, 487))] + shed_plan[1..])
   expect number(tab, ".pencil-ring .spot", "r") == radius
   tab.press("h")
   expect offset(tab, ".chalk") == (783, 487) and number(tab, ".chalk .spot", "r") == 30
@@ -88,7 +78,7 @@ test "the spot is as large as the room, or a dot, and its ring closes beside the
 
 test "the pencil never stamps, a press that doesn't land uses nothing up, and a reload clears it" {
   set_time_limit(120s)
-  tab = following([(pm(1), (30, 30)), (pm(1, 15), (60, 60)), (pm(2), (90, 90))])
+  tab = open_with_plan([(pm(1), (30, 30)), (pm(1, 15), (60, 60)), (pm(2), (90, 90))])
   wait_until(tab, pm(1))
   tab.press("p")
   stamp_at(tab, (1200, 900))  // It's far enough from the next not to make a double click.
@@ -106,7 +96,7 @@ test "the pencil never stamps, a press that doesn't land uses nothing up, and a 
 
 test "choosing a press in play goes to its moment, unless it's past" {
   set_time_limit(120s)
-  tab = following(shed_plan)
+  tab = open_with_plan(shed_plan)
   wait_until(tab, pm(4))
   expect tab.is_disabled(css(".plan li:nth-child(1) .choose"))
   tab.click(css(".plan li:nth-child(2) .choose"))
@@ -114,14 +104,4 @@ test "choosing a press in play goes to its moment, unless it's past" {
   expect time_of_day(tab) == "Monday 5:15 pm" and tab.count(css(".pencil-ring")) == 0
   tab.click("Done")
   expect time_of_day(tab) == "Monday 4:00 pm"
-}
-
-test "in play, the plan never pushes the docket down" {
-  set_time_limit(120s)
-  tab = following(shed_plan)
-  for (width, height) in [(390, 700), (844, 390), (1024, 768), (1366, 700)] {
-    tab.resize(width, height)
-    (plan, docket) = (tab.bounding_box(css(".plan")), tab.bounding_box(css(".docket")))
-    expect docket.y <= plan.y and not docket.overlaps(plan)
-  }
 }

@@ -153,3 +153,13 @@ pub fn pencil_in(tab: BrowserTab, presses: [(Int, (Int, Int))]) {
     stamp_at(tab, point)
   }
 }
+
+// Pencils the presses in case 1, leaves and resumes.
+pub fn open_with_plan(presses: [(Int, (Int, Int))]) -> BrowserTab {
+  tab = open_by_quarters("/")
+  tab.press("l")
+  pencil_in(tab, presses)
+  tab.click("Done")
+  tab.click("Resume")
+  tab
+}

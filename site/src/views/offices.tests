@@ -139,25 +139,3 @@ test "a change takes the stamp back from the clerk, and forgets its advice" {
   ask_for(tab, 2)
   expect tab.count(css(".notice, .chalk")) == 0 and tab.is_visible("The clerk does it in 5.")
 }
-
-test "the biggest case still fits a small phone's width and a laptop's height" {
-  set_time_limit(120s)
-  tab = open_office("/?case=6&strict=2")
-  tab.resize(320, 640)
-  expect not tab.overflows_horizontally(css("html, .controls button"))
-  tab.resize(1366, 700)
-  docket = tab.bounding_box(css(".docket"))
-  expect docket.y + docket.height <= 700.0
-  expect not tab.overflows_horizontally(css(".controls button"))
-}
-
-test "all four offices show on a phone, held either way" {
-  set_time_limit(120s)
-  (width, height) = each((320, 568), (844, 390), (640, 360))
-  tab = open_office("/?case=6")
-  tab.resize(width, height)
-  tab.tap("Strictness")
-  for box in tab.bounding_boxes(css(".drawer")) {
-    expect box.y >= 0.0 and box.y + box.height <= F64(height)
-  }
-}

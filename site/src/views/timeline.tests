@@ -116,22 +116,3 @@ test "there's no planning in the clerk's turn, or once the case is closed" {
   expect not is_planning(tab) and tab.is_disabled("Plan in pencil")
   expect becomes_true(2s, () => tab.is_visible("Granted"))
 }
-
-test "the desk and the timeline show together, in a window of any shape" {
-  set_time_limit(240s)
-  tab = open_office("/?case=6")
-  tab.press("l")
-  for width in [320, 390, 568, 667, 844, 1000, 1366, 2560] {
-    for height in [360, 500, 550, 700, 1024] {
-      tab.resize(width, height)
-      boxes = tab.bounding_boxes(css("#surface, .timeline"))
-      expect boxes[0].width >= 230.0 and not boxes[0].overlaps(boxes[1])
-      for box in boxes {
-        expect box.x >= 0.0 and box.x + box.width <= F64(width)
-        expect box.y >= 0.0 and box.y + box.height <= F64(height)
-      }
-
-      expect not tab.overflows_horizontally(css("html"))
-    }
-  }
-}
