@@ -1,13 +1,36 @@
-// What the page makes of the address that it's opened at.
+// What the page makes of its address. The desks themselves are in cases/recorded_desks.tests.
 import random
 import test_tabs { css, open_tab, wait }
+import ./helpers/desks { deal_of }
 import ./helpers/playing { ask_for, drawer, open_case, open_office }
-import ./helpers/reading { corners, hours, notices }
+import ./helpers/reading { case_name, corners, hours, notices, offset, strictness_lines }
 import ./keyboard { commands }
 
 with test_tabs
 
 const damaged = "Part of the address couldn’t be used"
+
+test "the page lays the desk that its address names, and gives the clerk's count" {
+  (case, desk, presses) = each((1, 142, 3), (4, 85, 5))
+  tab = open_office("/?case={case}&desk={desk}")
+  expect tab.is_visible("The clerk does it in {presses}.")
+  for index, form in deal_of(case, desk).paperwork.forms {
+    corner = form.sheet.track.position(0)
+    expect offset(tab, ".sheet.form-{index}") == (corner.x, corner.y)
+  }
+}
+
+test "a new desk has new tracks, and its address brings the same ones back" {
+  tab = open_office("/?case=3")
+  expect case_name(tab) == "A window"
+  first = tab.attribute(css(".rail.tint-0 .rod"), "x1")
+  tab.click("New desk")
+  second = tab.attribute(css(".rail.tint-0 .rod"), "x1")
+  expect second != first
+  friend = open_tab(tab.address(), browser: "friend")
+  expect case_name(friend) == "A window"
+    and friend.attribute(css(".rail.tint-0 .rod"), "x1") == second
+}
 
 test "a damaged address is corrected, with a notice, and then names the same desk" {
   set_time_limit(120s)
@@ -34,6 +57,32 @@ test "a part that's left out needs no notice, and nor does strict=0" {
 
   tab = open_tab(given)
   expect tab.address() == kept and notices(tab) == ""
+}
+
+test "a case that can't be used gives the first, whatever the desk" {
+  tab = open_tab(each("/?case=0", "/?case=7&desk=x", "/?case=&desk=-9223372036854775808"))
+  expect case_name(tab) == "A shed"
+  tab.reload()
+  expect case_name(tab) == "A shed"
+}
+
+test "a strict that can't be used gives the usual office, at the desk that's named" {
+  desk = each(7, 12)
+  strict = each("0", "4", "-1", "x", "", "1.5", "99999999999999999999")
+  tab = open_tab("/?case=2&desk={desk}&strict={strict}")
+  expect hours(tab) == [9, 8, 8, 8, 24] and strictness_lines(tab).is_empty()
+  expect tab.address() == "/?case=2&desk={desk}"
+  expect tab.count(css(".toast")) == if strict == "0" { 0 } else { 1 }
+  expect corners(tab) == corners(open_tab("/?case=2&desk={desk}"))
+}
+
+test "so does one at which the clerk finds no way, and the page says why" {
+  set_time_limit(120s)
+  usual = each("/?case=4&desk=10", "/?case=5&desk=5", "/?case=6&desk=8")
+  tab = open_tab("{usual}&strict=3")
+  expect tab.address() == usual and strictness_lines(tab).is_empty() and hours(tab).last() == 24
+  expect tab.has_text(css(".toast"), "can’t find a way through this desk 3 hours stricter")
+  expect corners(tab) == corners(open_tab(usual))
 }
 
 test "an address that's both damaged and too strict gets both reasons" {

@@ -2,12 +2,10 @@ import test_tabs { BrowserTab, css, open_blank_tab, open_tab, wait }
 import ./cases/cases { cases }
 import ./helpers/desks { deal_of }
 import ./helpers/playing { drawer, follow_plan, open_case, open_office, stamp_at }
-import ./helpers/reading { offset }
+import ./helpers/reading { case_name, offset }
 import ./rules/office_time { hour }
 
 with test_tabs
-
-fn heading(tab: BrowserTab) -> List<Text> { tab.texts(css(".docket h2")) }
 
 fn seals_in_cabinet(tab: BrowserTab, case: Int) -> Int {
   tab.click("Cases")
@@ -27,29 +25,16 @@ test "a grant is remembered, a worse result doesn't replace it, and a return vis
   wait(2s)
   expect tab.is_visible("Filed in duplicate")
   expect seals_in_cabinet(tab, 1) == 3 and seals_in_cabinet(tab, 2) == 0
-  expect heading(open_tab("/")) == ["A door"]
+  expect case_name(open_tab("/")) == "A door"
   tab.click("Next: A door")
-  expect heading(tab) == ["A door"] and tab.is_visible("Ink for 4 presses")
+  expect case_name(tab) == "A door" and tab.is_visible("Ink for 4 presses")
 }
 
-test "a new desk has new tracks, and its address brings the same ones back" {
-  tab = open_office("/?case=3")
-  expect heading(tab) == ["A window"]
-  first = tab.attribute(css(".rail.tint-0 .rod"), "x1")
-  tab.click("New desk")
-  second = tab.attribute(css(".rail.tint-0 .rod"), "x1")
-  expect second != first
-  friend = open_tab(tab.address(), browser: "friend")
-  expect heading(friend) == ["A window"]
-    and friend.attribute(css(".rail.tint-0 .rod"), "x1") == second
-}
-
-test "a damaged address or save still gives a desk" {
-  tab = open_tab(each("/?case=0", "/?case=7&desk=x", "/?case=&desk=-9223372036854775808"))
-  expect heading(tab) == ["A shed"]
+test "a damaged save still gives a desk" {
+  tab = open_tab(each("/", "/?case=1&desk=10"))
   tab.store(:local, "in-triplicate.progress", `{"seals_by_case": {"A shed": 99}}`)
   tab.reload()
-  expect heading(tab) == ["A shed"] and seals_in_cabinet(tab, 1) == 0
+  expect case_name(tab) == "A shed" and seals_in_cabinet(tab, 1) == 0
 }
 
 test "the cabinet stops the clock, and opens any case" {
@@ -59,7 +44,7 @@ test "the cabinet stops the clock, and opens any case" {
   wait(1s)
   expect offset(tab, ".sheet.form-0") == before
   tab.click(drawer(6))
-  expect heading(tab) == ["Some peace"] and tab.count(css(".sheet")) == 8
+  expect case_name(tab) == "Some peace" and tab.count(css(".sheet")) == 8
   open_case(tab, 1)
   expect tab.count(css(".sheet")) == 4 and tab.count(css("dialog")) == 0
 }
@@ -111,5 +96,5 @@ test "a visit opens the first case that has no seal, or the very first once they
   tab = open_blank_tab()
   tab.store(:local, "in-triplicate.progress", "\{\"seals_by_case\": \{{entries.join(", ")}}}")
   tab.visit("/")
-  expect heading(tab) == [cases[expected].name]
+  expect case_name(tab) == cases[expected].name
 }

@@ -5,14 +5,12 @@ import ./helpers/playing {
   follow_plan, go_to, open_by_quarters, open_case, open_office, play, pm, shed_plan, stamp_at,
   wait_until,
 }
-import ./helpers/reading { corners, hours, standings }
+import ./helpers/reading { corners, hours, standings, strictness_lines }
 import ./rules/office { Office }
 
 with test_tabs
 
 fn standing_of_a(tab: BrowserTab) -> Text { standings(tab)[0] }
-
-fn strictness(tab: BrowserTab) -> List<Text> { tab.texts(css(".strictness")) }
 
 test "in case 2, A runs out at 11:30 pm when it's 3 hours stricter, in play and in pencil" {
   set_time_limit(120s)
@@ -40,9 +38,11 @@ test "a renewal gives the shorter time, and the file says so" {
   wait(2s)
   expect tab.texts(css(".file h2")) == ["Granted"] and tab.count(css(".seals .earned")) == 2
   expect tab.has_text(css(".note:has(.renewed)"), "Good for another 16 hours.")
-  expect strictness(tab) == ["The office was 2 hours stricter."] and hours(tab) == [16, 12, 12, 22]
+  expect strictness_lines(tab) == ["The office was 2 hours stricter."]
+    and hours(tab) == [16, 12, 12, 22]
   tab.click("Apply again")
-  expect strictness(tab) == ["This office is 2 hours stricter."] and hours(tab) == [16, 12, 12, 22]
+  expect strictness_lines(tab) == ["This office is 2 hours stricter."]
+    and hours(tab) == [16, 12, 12, 22]
 }
 
 test "an address's strictness lasts until a case is opened" {
@@ -64,26 +64,7 @@ test "an address's strictness lasts until a case is opened" {
   expect not tab.address().contains("desk=7&")
   open_case(tab, 2)
   expect hours(tab) == [9, 8, 8, 8, 24] and tab.address() == "/?case=2&desk=7"
-  expect strictness(tab).is_empty()
-}
-
-test "a strict that can't be used gives the usual office, at the desk that's named" {
-  desk = each(7, 12)
-  strict = each("0", "4", "-1", "x", "", "1.5", "99999999999999999999")
-  tab = open_tab("/?case=2&desk={desk}&strict={strict}")
-  expect hours(tab) == [9, 8, 8, 8, 24] and strictness(tab).is_empty()
-  expect tab.address() == "/?case=2&desk={desk}"
-  expect tab.count(css(".toast")) == if strict == "0" { 0 } else { 1 }
-  expect corners(tab) == corners(open_tab("/?case=2&desk={desk}"))
-}
-
-test "so does one at which the clerk finds no way, and the page says why" {
-  set_time_limit(120s)
-  usual = each("/?case=4&desk=10", "/?case=5&desk=5", "/?case=6&desk=8")
-  tab = open_tab("{usual}&strict=3")
-  expect tab.address() == usual and strictness(tab).is_empty() and hours(tab).last() == 24
-  expect tab.has_text(css(".toast"), "can’t find a way through this desk 3 hours stricter")
-  expect corners(tab) == corners(open_tab(usual))
+  expect strictness_lines(tab).is_empty()
 }
 
 test "each new desk is as strict as the last, though the clerk can't finish them all" {

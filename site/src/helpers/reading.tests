@@ -88,3 +88,8 @@ pub fn middle_of(tab: BrowserTab, target: Str) -> Pixel {
   box = tab.bounding_box(target)
   Pixel { x: box.x + box.width / 2.0, y: box.y + box.height / 2.0 }
 }
+
+pub fn case_name(tab: BrowserTab) -> Text { tab.texts(css(".docket h2")).join("") }
+
+// What the docket or the file says of a stricter office.
+pub fn strictness_lines(tab: BrowserTab) -> List<Text> { tab.texts(css(".strictness")) }

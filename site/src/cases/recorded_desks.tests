@@ -1,10 +1,7 @@
 // Players send addresses to their friends, so the desks here are fixed for good. If one of these
 // tests fails, undo the change to the dealer, the clerk's search or the case. Don't record it anew.
 import fnv
-import test_tabs
 import ../helpers/desks { deal_of }
-import ../helpers/playing { open_office }
-import ../helpers/reading { offset }
 import ../rules/deal { Deal }
 import ../rules/office { Office }
 import ./cases { cases }
@@ -107,14 +104,4 @@ test "case 1, desk 142 and case 4, desk 85 have the same sheets on the same trac
     "right_slip 32,891 912,231 36900",
     "right_slip 1119,54 1119,1054 32400",
   ]
-}
-
-test "the page lays the desk that its address names, and gives the clerk's count" with test_tabs {
-  (case, desk, presses) = each((1, 142, 3), (4, 85, 5))
-  tab = open_office("/?case={case}&desk={desk}")
-  expect tab.is_visible("The clerk does it in {presses}.")
-  for index, form in deal_of(case, desk).paperwork.forms {
-    corner = form.sheet.track.position(0)
-    expect offset(tab, ".sheet.form-{index}") == (corner.x, corner.y)
-  }
 }
