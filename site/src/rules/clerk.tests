@@ -1,4 +1,11 @@
+// The first tests lay still forms by hand, and the later ones use the cases' own desks.
+import random { Rng }
+import ../cases/cases { cases }
+import ../helpers/desks { deal_of }
+import ./attempt { Attempt }
+import ./deal { works }
 import ./geometry { Point }
+import ./office { Office, Strictness }
 import ./office_time { hour }
 import ./paperwork { Paperwork }
 import ./samples { press, still_form }
@@ -122,4 +129,194 @@ test "advice stays put while it works, though there's more room elsewhere or it 
   presses: List<Press> = [press(5, 40, 300), press(6, 1100, 300)]
   shown = Advice { presses, room: each(Room.ample, :tight) }
   expect advise(application, 0, shown) == Advice { presses, room: :tight }
+}
+
+fn unsteady(press: Press, wobble: Int, edit rng: Rng) -> Press {
+  slip = Point { x: rng.between(-1, 1) * wobble, y: rng.between(-1, 1) * wobble }
+  Press { time: press.time + rng.between(-2, 2) * leeway / 2, point: press.point.plus(slip) }
+}
+
+test "a plan still works for a hand that's a little early, late or wide at every press" {
+  deal = deal_of(each(1..=cases.size), each(6..12))
+  wobble = each(12, 30)
+  var rng = random.new(1)
+  for _ in 0..50 {
+    expect works(deal.paperwork, deal.plan.map(press => unsteady(press, wobble, edit rng)))
+  }
+}
+
+test "the clerk finds ample room that lies only between red boxes" {
+  deal = deal_of(6, each(799, 1378, 1533, 2483))
+  application = Application(deal.paperwork)
+  expect deal.plan.size == 4 and is_sound(application, deal.plan, :ample)
+  expect advise(application, 0, none) == Advice { presses: deal.plan, room: :ample }
+}
+
+test "a desk that's too tight for 30 units of room is still dealt, with a plan that has 12" {
+  deal = deal_of(3, 3056)
+  application = Application(deal.paperwork)
+  expect deal.plan.size == 4 and is_sound(application, deal.plan, :tight)
+  expect roomier_plan(application, 0, deal.plan) is none
+}
+
+test "advice still suits an unsteady hand after the player has jumped ahead of it" {
+  deal = deal_of(each(1..=cases.size))
+  room = each(Room.ample, :tight)
+  var rng = random.new(1), obedient = Application(deal.paperwork)
+  for done, press in deal.plan[..deal.plan.size - 1] {
+    for minutes_early in [20, 30, 40] {
+      now = press.time - minutes_early * minute
+      var hasty = copy obedient
+      expect hasty.stamp(Press { ..press, time: now })
+      advice = advise(hasty, now, Advice { presses: deal.plan[done..], room }) else continue
+      for _ in 0..20 {
+        var application = copy hasty
+        for step in advice.presses.map(it => unsteady(it, advice.room.units, edit rng)) {
+          expect application.stamp(Press { ..step, time: max(step.time, now + reinking_time) })
+        }
+
+        expect application.status() == :granted
+      }
+    }
+
+    expect obedient.stamp(press)
+  }
+}
+
+test "advice doesn't lean on a box that only arrives after the ring has begun to say \"now\"" {
+  var application = Application(deal_of(2, 104).paperwork), advice = List<Press>()
+  for (time, x, y) in [(20040, 1782, 972), (42480, 667, 899)] {
+    expect application.stamp(Press { time, point: Point { x, y } })
+  }
+
+  for (time, x, y) in [(66600, 508, 952), (72000, 658, 1331)] {
+    advice.push(Press { time, point: Point { x, y } })
+  }
+
+  shown = Advice { presses: advice, room: :tight }
+  fresh = advise(application, 42480, shown) else panic("no advice")
+  wobble = fresh.room.units
+  slip = Point { x: each(-wobble, 0, wobble), y: each(-wobble, 0, wobble) }
+  for press in fresh.presses {
+    expect application.stamp(Press { time: press.time - leeway, point: press.point.plus(slip) })
+  }
+
+  expect application.status() == :granted
+}
+
+test "the clerk doesn't give up a second before a press that would win" {
+  var application = Application(deal_of(4, 7).paperwork)
+  for (time, x, y) in [(10800, 1802, 1385), (29700, 1093, 398)] {
+    expect application.stamp(Press { time, point: Point { x, y } })
+  }
+
+  expect advise(application, 55800 - hour, none)?.presses.size == 3
+}
+
+test "the clerk doesn't give up on a way that begins with an unpromising press" {
+  var application = Application(deal_of(2, 7).paperwork)
+  expect application.stamp(Press { time: 19200, point: Point { x: 1670, y: 1004 } })
+  expect advise(application, 25260, none)?.presses.size == 3
+}
+
+test "a way that the clerk sees at one time, it sees at any time up to that way's first press" {
+  set_time_limit(120s)
+  case = each(1..=cases.size)
+  seed = each(4..8)
+  var rng = random.new(seed), application = Application(deal_of(case, seed).paperwork)
+  var now = rng.below(cycle)
+  first_box = application.paperwork.forms[0].sheet.box_at(:approve, now)
+  expect application.stamp(Press { time: now, point: first_box.center() })
+  while application.status() == :open {
+    times = List.filled_by(12, hours => now + hours * hour)
+    answers = times.map(time => advise(application, time, none))
+    ways = answers.filter_map(it => it?.presses)
+    for way in ways {
+      for index, time in times {
+        if time <= way[0].time { expect answers[index] is not none }
+      }
+    }
+
+    press = (rng.choice(ways) else return)[0]
+    expect advise(application, press.time, none) is not none
+    expect application.stamp(press)
+    now = press.time
+  }
+}
+
+// Asks again after every press, as the page does, and tries every way of being 30 units off both
+// across and down, and a quarter of an hour early or late.
+fn follow_every_way(attempt: Attempt, now: Int, earlier: Advice?, presses_left: Int) {
+  advice = advise(attempt.application, now, earlier) else panic("the clerk gave up")
+  expect advice.room.units == 30 and advice.presses.size == presses_left
+  meant = advice.presses[0]
+  if earlier is some(shown) { expect meant == shown.presses[1] }
+  for minutes in [-15, 15] {
+    for (x, y) in [(-30, -30), (-30, 30), (30, -30), (30, 30)] {
+      made = Press { time: meant.time + minutes * minute, point: meant.point.plus(Point { x, y }) }
+      var after = copy attempt
+      expect after.stamp(made)
+      if presses_left == 1 {
+        expect after.seals() == 2
+      } else {
+        follow_every_way(after, made.time, advice, presses_left - 1)
+      }
+    }
+  }
+}
+
+test "the first desks, and case 6, desk 2, are won with any mix of slips of 30 units" {
+  set_time_limit(120s)
+  (case, desk_number, presses) =
+    each((1, 10, 3), (2, 7, 3), (3, 8, 4), (4, 7, 5), (5, 6, 4), (6, 8, 4), (6, 2, 4))
+  var attempt = Attempt(deal_of(case, desk_number))
+  attempt.take_advice()
+  follow_every_way(attempt, 0, none, presses)
+}
+
+// The way that the clerk would see if it cared nothing for ample room.
+fn tight_way(application: Application, now: Int) -> List<Press>? {
+  find_plan(application, now, :tight) else try find_plan(application, now, :tight, notice: 0)
+}
+
+test "partway through an attempt, room costs no press and no way, and the spot holds" (seed: u16) {
+  set_time_limit(120s)
+  var rng = random.new(seed)
+  deal = deal_of(rng.below(cases.size) + 1, seed)
+  var application = Application(deal.paperwork), now = 0
+  for press in deal.plan[..rng.below(deal.plan.size)] {
+    expect application.stamp(press)
+    now = press.time
+  }
+
+  now += rng.below(6 * hour)
+  tight = tight_way(application, now) else return
+  advice = advise(application, now, none) else panic("the clerk gave up")
+  expect advice.presses.size <= tight.size
+  if advice.room == :tight { expect advice.presses == tight }
+  for press in advice.presses {
+    made = unsteady(press, advice.room.units, edit rng)
+    if application.status() == :granted { break }
+    inked_at = (application.entries.last()?.press.time else 0) + reinking_time
+    expect application.stamp(Press { ..made, time: max(made.time, inked_at) })
+  }
+
+  expect application.status() == :granted
+}
+
+test "a stricter office's plan suits an unsteady hand, and is never shorter than the usual one" (
+  seed: u16,
+  strictness: Strictness,
+) {
+  set_time_limit(120s)
+  var rng = random.new(seed)
+  number = rng.below(cases.size) + 1
+  case = cases[number - 1]
+  deal = (Office(deal_of(number, seed)).at(strictness) else return).deal
+  expect case.par() <= deal.plan.size <= case.ink
+  for _ in 0..10 {
+    var application = Application(deal.paperwork)
+    for press in deal.plan { _ = application.stamp(unsteady(press, 12, edit rng)) }
+    expect application.status() == :granted
+  }
 }

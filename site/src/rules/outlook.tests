@@ -1,3 +1,5 @@
+import ../cases/cases { cases }
+import ../helpers/desks { deal_of }
 import ./geometry { rect }
 import ./office_time { hour }
 import ./paperwork { Paperwork }
@@ -109,5 +111,15 @@ test "each box is lit as what a press in it would do" (blanks: Blanks, steps: Li
         or application.status() != :open {
       return
     }
+  }
+}
+
+test "an application isn't called hopeless while a plan can still finish it" {
+  deal = deal_of(each(1..=cases.size), each(20..24))
+  var application = Application(deal.paperwork)
+  for done, press in deal.plan {
+    needed = fewest_presses(deal.paperwork.forms, application.permits, press.time)
+    expect 1 <= needed <= deal.plan.size - done
+    expect application.stamp(press)
   }
 }
