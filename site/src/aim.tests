@@ -2,10 +2,12 @@
 import random
 import test_tabs { BrowserTab, becomes_true, css, wait }
 import ./helpers/playing {
-  click_in_place, open_by_quarters, pm, point_at, point_in_window, steer_for_a_moment, tap_at,
-  use_up_ink, wait_until,
+  click_in_place, open_by_quarters, open_office, pm, point_at, point_in_window, steer_for_a_moment,
+  tap_at, use_up_ink, wait_until,
 }
-import ./helpers/reading { Pixel, desk_box, impressions, ink_spent, middle_of, offset, pixel_at }
+import ./helpers/reading {
+  Pixel, box_middle, desk_box, impressions, ink_spent, middle_of, offset, pixel_at,
+}
 
 with test_tabs
 
@@ -221,4 +223,11 @@ test "whatever is done, the stamp is under the mouse or where it was steered, an
   }
 
   expect presses > 0
+}
+
+test "a finger stamps where it lands on a small desk" {
+  tab = open_office("/")
+  tab.resize(390, 800)
+  tap_at(tab, box_middle(tab, 0, "approve"))
+  expect tab.texts(css(".remark")) == ["Approved A."] and tab.is_visible("Ink for 5 presses")
 }

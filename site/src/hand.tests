@@ -136,3 +136,11 @@ fn touch_left_of_desk(tab: BrowserTab, is_finger: Bool) {
   point_in_window(tab, at)
   click_in_place(tab)
 }
+
+test "a double click costs one drop of ink, and a right click costs none" {
+  tab = open_office("/")
+  tab.right_click(css("#desk"))
+  expect tab.texts(css(".ink-left")) == ["Ink for 6 presses"]
+  tab.double_click(css("#desk"))
+  expect tab.texts(css(".ink-left")) == ["Ink for 5 presses"]
+}

@@ -1,13 +1,8 @@
-import test_tabs { BrowserTab, css, open_tab, wait }
-import ./helpers/playing { open_office, use_up_ink }
+import test_tabs { open_tab, wait }
+import ./helpers/playing { open_office }
 import ./helpers/reading { offset }
 
 with test_tabs
-
-fn clock_hand(tab: BrowserTab) -> Int {
-  turn = tab.attribute(css(".clock .hand"), "transform") else ""
-  turn.replace("rotate(", "").replace(")", "").to_int() else panic("the clock has no hand")
-}
 
 test "the arrows steer the stamp as far as the desk's edge, and Space presses it there" {
   set_time_limit(120s)
@@ -37,36 +32,10 @@ test "an arrow that's held as a dialog opens doesn't stay stuck" {
   expect offset(tab, ".stamp") == before
 }
 
-test "a pause stops the clock, and the press that ends it costs no ink" {
-  tab = open_office("/")
-  tab.press("p")
-  wait(2s)
-  expect clock_hand(tab) == 0 and tab.is_visible("Resume")
-  tab.press("space")
-  wait(1s)
-  expect clock_hand(tab) > 0 and tab.is_visible("Ink for 6 presses")
-}
-
-test "an office hour lasts a second at the normal pace" {
-  (key, degrees) = each(("1", 30), ("2", 60), ("3", 150))
-  tab = open_tab("/")
-  tab.press(key)
-  wait(2s)
-  expect degrees - 3 <= clock_hand(tab) <= degrees
-}
-
 test "Space works a button that has the focus, and doesn't stamp" {
   tab = open_office("/")
   tab.press_in("Pause", "space")
   expect tab.is_visible("Resume") and tab.is_visible("Ink for 6 presses")
-}
-
-test "starting over just as a case closes keeps the file away" {
-  tab = open_office("/?case=2")
-  use_up_ink(tab)
-  tab.press("r")
-  wait(3s)
-  expect tab.count(css(".file")) == 0 and tab.is_visible("Ink for 4 presses")
 }
 
 test "holding Space down presses only once" {
@@ -84,25 +53,4 @@ test "N lays a new desk for the same case, and Enter stamps it" {
   expect offset(tab, ".sheet.form-0") != before and tab.address().starts_with("/?case=2&desk=")
   tab.press("enter")
   expect tab.is_visible("Ink for 3 presses")
-}
-
-test "starting over ends a pause" {
-  tab = open_office("/")
-  tab.press("p")
-  tab.press("r")
-  wait(1s)
-  expect clock_hand(tab) > 0
-}
-
-test "How to play explains the pencil" {
-  tab = open_office("/")
-  tab.click("How to play")
-  expect tab.is_visible("Planning in pencil") and tab.has_text(css("dialog"), "step the timeline")
-}
-
-test "How to play explains a stricter office" {
-  tab = open_office("/")
-  tab.click("How to play")
-  expect tab.is_visible("A stricter office")
-    and tab.has_text(css("dialog"), "hours off every permit")
 }

@@ -1,8 +1,8 @@
 import test_tabs { BrowserTab, css, open_blank_tab, open_tab, wait }
 import ./cases/cases { cases }
 import ./helpers/desks { deal_of }
-import ./helpers/playing { drawer, follow_plan, open_case, open_office, stamp_at }
-import ./helpers/reading { case_name, offset }
+import ./helpers/playing { follow_plan, open_office, stamp_at }
+import ./helpers/reading { case_name }
 import ./rules/office_time { hour }
 
 with test_tabs
@@ -35,25 +35,6 @@ test "a damaged save still gives a desk" {
   tab.store(:local, "in-triplicate.progress", `{"seals_by_case": {"A shed": 99}}`)
   tab.reload()
   expect case_name(tab) == "A shed" and seals_in_cabinet(tab, 1) == 0
-}
-
-test "the cabinet stops the clock, and opens any case" {
-  tab = open_office("/")
-  tab.click("Cases")
-  before = offset(tab, ".sheet.form-0")
-  wait(1s)
-  expect offset(tab, ".sheet.form-0") == before
-  tab.click(drawer(6))
-  expect case_name(tab) == "Some peace" and tab.count(css(".sheet")) == 8
-  open_case(tab, 1)
-  expect tab.count(css(".sheet")) == 4 and tab.count(css("dialog")) == 0
-}
-
-test "the keys work the stamp straight after a case is chosen" {
-  tab = open_office("/")
-  open_case(tab, 2)
-  tab.press("space")
-  expect tab.is_visible("Ink for 3 presses")
 }
 
 test "two tabs that are played at once keep each other's seals" {

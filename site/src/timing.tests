@@ -1,5 +1,5 @@
-// What the page's clock does to a press: a change of pace, a stop, and the moment of an expiry.
-import test_tabs { BrowserTab, css, wait }
+// The page's clock: its pace, what stops it, and what it does to a press or a permit.
+import test_tabs { BrowserTab, css, open_tab, wait }
 import ./helpers/playing {
   open_by_quarters, open_office, point_at, stamp_and_read_back, stamp_at, stamp_box,
 }
@@ -108,4 +108,35 @@ test "the day and time are printed beside the clock" {
   expect time_of_day(tab) == "Monday 12:00 pm"
   wait(5s)
   expect time_of_day(tab) == "Tuesday 12:30 am"
+}
+
+fn clock_hand(tab: BrowserTab) -> Int {
+  turn = tab.attribute(css(".clock .hand"), "transform") else ""
+  turn.replace("rotate(", "").replace(")", "").to_int() else panic("the clock has no hand")
+}
+
+test "an office hour lasts a second at the normal pace" {
+  (key, degrees) = each(("1", 30), ("2", 60), ("3", 150))
+  tab = open_tab("/")
+  tab.press(key)
+  wait(2s)
+  expect degrees - 3 <= clock_hand(tab) <= degrees
+}
+
+test "a pause stops the clock, and the press that ends it costs no ink" {
+  tab = open_office("/")
+  tab.press("p")
+  wait(2s)
+  expect clock_hand(tab) == 0 and tab.is_visible("Resume")
+  tab.press("space")
+  wait(1s)
+  expect clock_hand(tab) > 0 and tab.is_visible("Ink for 6 presses")
+}
+
+test "starting over ends a pause" {
+  tab = open_office("/")
+  tab.press("p")
+  tab.press("r")
+  wait(1s)
+  expect clock_hand(tab) > 0
 }

@@ -74,3 +74,11 @@ test "a file gives each mistake its own verdict, and its exhibits keep every mar
     == ["4:00", "4:36", "5:12", "5:48", "6:24", "7:00"].map(it => "Monday {it} pm")
   expect tab.texts(css(".figures dd")) == ["6", "3", "{on_the_desk.sum(it => it.size)}", "2"]
 }
+
+test "starting over just as a case closes keeps the file away" {
+  tab = open_office("/?case=2")
+  use_up_ink(tab)
+  tab.press("r")
+  wait(3s)
+  expect tab.count(css(".file")) == 0 and tab.is_visible("Ink for 4 presses")
+}

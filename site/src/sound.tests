@@ -1,0 +1,13 @@
+import test_tabs { open_tab }
+
+with test_tabs
+
+test "the sound stays off after a reload, and the stamp still works" {
+  tab = open_tab("/")
+  expect tab.attribute("Sound", "aria-pressed") == "true"
+  tab.click("Sound")
+  tab.reload()
+  expect tab.attribute("Sound", "aria-pressed") == "false"
+  tab.press("space")
+  expect tab.is_visible("Ink for 5 presses")
+}
