@@ -59,6 +59,14 @@ test "a part that's left out needs no notice, and nor does strict=0" {
   expect tab.address() == kept and notices(tab) == ""
 }
 
+test "a part that isn't the page's own is left alone, until the page writes the address" {
+  set_time_limit(120s)
+  tab = open_office("/?case=2&desk=8&from=friend")
+  expect notices(tab) == "" and tab.address() == "/?case=2&desk=8&from=friend"
+  ask_for(tab, 1)
+  expect tab.address() == "/?case=2&desk=8&strict=1"
+}
+
 test "a case that can't be used gives the first, whatever the desk" {
   tab = open_tab(each("/?case=0", "/?case=7&desk=x", "/?case=&desk=-9223372036854775808"))
   expect case_name(tab) == "A shed"
@@ -152,6 +160,17 @@ test "the notice leaves Strictness free, and goes once another office is chosen"
   ask_for(tab, 2)
   expect tab.is_visible("This office is 2 hours stricter.")
   expect not tab.screen().contains("so this is the usual office")
+}
+
+test "\"Noted\" takes the notice away, and gives the keys back to the desk" {
+  set_time_limit(120s)
+  tab = open_office("/?case=2&desk=8.")
+  expect notices(tab).contains(damaged)
+  tab.click("Noted")
+  expect notices(tab) == "" and tab.address() == "/?case=2&desk=7"
+  expect tab.is_visible("Ink for 4 presses")
+  tab.press("space")
+  expect tab.is_visible("Ink for 3 presses")
 }
 
 test "the notice goes with a new desk, or another case" {

@@ -158,6 +158,40 @@ test "a stamp that's been steered stays until the mouse moves, and a finger pres
   expect ink_spent(tab) == 2 and latest_marks(tab).first() == (600, 600)
 }
 
+test "once the mouse has left the desk, the stamp stays where it was, though the desk shifts" {
+  set_time_limit(120s)
+  tab = open_window("/?case=1&desk=10")
+  point_at(tab, (600, 600))
+  tab.hover("Start over")
+  expect stamp(tab) == (600, 600)
+  for key in ["l", "escape", "p"] {
+    tab.press(key)
+    wait(200ms)
+    expect stamp(tab) == (600, 600)
+  }
+
+  tab.press("space")
+  expect ink_spent(tab) == 1 and latest_marks(tab).first() == (600, 600)
+}
+
+test "a mouse that's dragged off the desk takes the stamp along its edge" {
+  set_time_limit(120s)
+  tab = open_window("/")
+  point_at(tab, (600, 600))
+  tab.pointer_down()
+  point_at(tab, (2600, 1200))
+  expect stamp(tab) == (2400, 1200)
+}
+
+test "the stamp follows a mouse that's over the desk, even where a notice covers it" {
+  set_time_limit(120s)
+  tab = open_window("/?desk=x", 700, 1000)
+  point_at(tab, (1200, 900))
+  mouse = middle_of(tab, "Noted")
+  tab.hover("Noted")
+  expect is_over_desk(tab, mouse) and is_stamp_under(tab, mouse)
+}
+
 const keys: List<Text> = ["l", "l", "escape", "escape", "p", "n", "r", "v", "?", "x", "."]
 const windows: List<(Int, Int)> = [(1440, 800), (1366, 650), (1920, 950), (844, 390), (700, 1000)]
 

@@ -3,7 +3,7 @@ import ./helpers/playing {
   click_in_place, drawer, open_office, point_at, point_in_window, stamp_at, tap_at, tap_in_window,
   use_up_ink,
 }
-import ./helpers/reading { Pixel, desk_box, ink_spent, middle_of, time_of_day }
+import ./helpers/reading { Pixel, desk_box, ink_spent, middle_of, notices, time_of_day }
 
 with test_tabs
 
@@ -47,6 +47,12 @@ fn touch_desk(tab: BrowserTab, point: (Int, Int), is_finger: Bool) {
   if is_finger { tap_at(tab, point) } else { stamp_at(tab, point) }
 }
 
+fn touch_window(tab: BrowserTab, at: Pixel, is_finger: Bool) {
+  if is_finger { return tap_in_window(tab, at) }
+  point_in_window(tab, at)
+  click_in_place(tab)
+}
+
 test "a click on a desk that has just come back is a press, unless it's half of a double click" {
   set_time_limit(240s)
   cover = Cover.all[each(0..Cover.all.size)]
@@ -82,6 +88,20 @@ test "a double click beside a dialog closes it, and doesn't stamp the desk" {
   expect tab.count(css("dialog")) == 0 and ink_spent(tab) == 0
 }
 
+test "a double click or tap on \"Noted\" doesn't stamp the desk beneath it" {
+  set_time_limit(120s)
+  is_finger = each(false, true)
+  (delay, presses) = each((100ms, 0), (600ms, 1))
+  tab = open_office("/?desk=x")
+  tab.resize(700, 1000)
+  button = middle_of(tab, "Noted")
+  touch_window(tab, button, is_finger)
+  wait(delay)
+  expect notices(tab) == ""
+  touch_window(tab, button, is_finger)
+  expect ink_spent(tab) == presses
+}
+
 test "a double click or tap on a paused desk only sets it going" {
   set_time_limit(120s)
   is_finger = each(false, true)
@@ -108,6 +128,9 @@ test "a click straight after P stamps, and so does a second Space" {
   expect tab.texts(css(".ink-left")) == ["Ink for 3 presses"]
 }
 
+// This part of the window has the desk in it, or else the backdrop of a dialog.
+const left_of_desk = Pixel { x: 120.0, y: 400.0 }
+
 const keys: List<Text> = ["p", "l", "escape", "?", "h"]
 
 test "whatever state the page is in, a double click costs no more ink than its first half did" {
@@ -118,7 +141,7 @@ test "whatever state the page is in, a double click costs no more ink than its f
     for second in keys {
       for key in ["r", first, second] { tab.press(key) }
       spent = List.filled_by(2, _ => {
-        touch_left_of_desk(tab, is_finger)
+        touch_window(tab, left_of_desk, is_finger)
         wait(100ms)
         ink_spent(tab)
       })
@@ -127,14 +150,6 @@ test "whatever state the page is in, a double click costs no more ink than its f
       wait(500ms)
     }
   }
-}
-
-// This part of the window has the desk in it, or else the backdrop of a dialog.
-fn touch_left_of_desk(tab: BrowserTab, is_finger: Bool) {
-  at = Pixel { x: 120.0, y: 400.0 }
-  if is_finger { return tap_in_window(tab, at) }
-  point_in_window(tab, at)
-  click_in_place(tab)
 }
 
 test "a double click costs one drop of ink, and a right click costs none" {

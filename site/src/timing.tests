@@ -1,7 +1,7 @@
 // The page's clock: its pace, what stops it, and what it does to a press or a permit.
 import test_tabs { BrowserTab, css, open_tab, wait }
 import ./helpers/playing {
-  open_by_quarters, open_office, point_at, stamp_and_read_back, stamp_at, stamp_box,
+  open_by_quarters, open_case, open_office, point_at, stamp_and_read_back, stamp_at, stamp_box,
 }
 import ./helpers/reading { box_middle, corners, impressions, standings, time_of_day }
 
@@ -121,6 +121,22 @@ test "an office hour lasts a second at the normal pace" {
   tab.press(key)
   wait(2s)
   expect degrees - 3 <= clock_hand(tab) <= degrees
+}
+
+fn chosen_pace(tab: BrowserTab) -> List<Text> { tab.texts(css(".segmented [aria-pressed=true]")) }
+
+test "the pace that's chosen lasts until a reload" {
+  set_time_limit(120s)
+  tab = open_office("/?case=1&desk=10")
+  for button in ["Fast", "Start over", "New desk"] {
+    tab.click(button)
+    expect chosen_pace(tab) == ["Fast"]
+  }
+
+  open_case(tab, 2)
+  expect chosen_pace(tab) == ["Fast"]
+  tab.reload()
+  expect chosen_pace(tab) == ["Normal"]
 }
 
 test "a pause stops the clock, and the press that ends it costs no ink" {

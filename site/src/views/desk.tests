@@ -2,7 +2,8 @@ import test_tabs { css, open_tab, wait }
 import ../cases/cases { cases }
 import ../helpers/desks { deal_of }
 import ../helpers/playing {
-  follow_plan, open_office, point_at, stamp_and_read_back, stamp_at, stamp_box,
+  follow_plan, open_by_quarters, open_office, play, pm, point_at, stamp_and_read_back, stamp_at,
+  stamp_box,
 }
 import ../helpers/reading { box_middle, desk_box, drawn_area, number, offset, time_of_day }
 import ../rules/layout { Field }
@@ -165,4 +166,12 @@ test "the ring says what a press would do, and gold shows where it would do two 
   tab.press("space")
   expect tab.texts(css(".remark")) == ["Approved A and B."]
   expect tab.texts(css(".callout")) == ["In duplicate!"] and tab.count(css(".form-1 .carbon")) == 1
+}
+
+test "a renewal of a permit that was never issued says so, over the press and under the desk" {
+  set_time_limit(120s)
+  tab = open_by_quarters("/?case=1&desk=10")
+  play(tab, [(pm(4, 30), (686, 694))])
+  expect tab.texts(css(".callout")) == ["Nothing to renew"]
+  expect tab.texts(css(".remark")) == ["Couldn’t renew A without a valid permit."]
 }

@@ -1,6 +1,8 @@
 import test_tabs { css, wait }
 import ../helpers/desks { deal_of }
-import ../helpers/playing { follow_plan, open_office, stamp_at, stamp_box, use_up_ink }
+import ../helpers/playing {
+  follow_plan, open_by_quarters, open_office, play, pm, shed_plan, stamp_at, stamp_box, use_up_ink,
+}
 import ../helpers/reading { impressions, offset }
 
 with test_tabs
@@ -81,4 +83,25 @@ test "starting over just as a case closes keeps the file away" {
   tab.press("r")
   wait(3s)
   expect tab.count(css(".file")) == 0 and tab.is_visible("Ink for 4 presses")
+}
+
+test "two presses more than the clerk's earn one seal" {
+  set_time_limit(120s)
+  tab = open_by_quarters("/?case=1&desk=10")
+  play(tab, [(pm(1), (30, 30)), (pm(2), (30, 30))] + shed_plan)
+  wait(2s)
+  expect tab.texts(css(".file h2")) == ["Granted"] and tab.is_visible("Filed once, reluctantly")
+  expect tab.count(css(".seals .earned")) == 1
+  expect tab.texts(css(".figures dd")) == ["5", "3", "4", "4"]
+}
+
+test "the last case's file has its ending, and no next case" {
+  set_time_limit(120s)
+  tab = open_by_quarters("/?case=6&desk=8")
+  play(tab, [(pm(6), (1663, 1315)), (pm(10), (1028, 1316))])
+  play(tab, [(pm(15), (1449, 646)), (pm(16, 30), (452, 1053))])
+  wait(2s)
+  expect tab.is_visible("You may stop applying. This permit must be applied for daily.")
+  expect tab.count(css(".seals .earned")) == 3
+  expect tab.texts(css(".file button")) == ["Apply again", "New desk", "Strictness", "Print"]
 }

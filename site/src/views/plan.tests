@@ -56,6 +56,22 @@ test "a first press that's nearer the edge has 12 units of room, or none, and is
   expect tab.texts(css(".blamed .ordinal")) == ["1"]
 }
 
+// One at the first press's moment moves it, and any other is added.
+test "a plan that wins with no room says which press is to blame, and why" {
+  set_time_limit(120s)
+  (change, blamed, reason) = each(
+    ((pm(3, 45), (870, 487)), "1", "a slip could miss a box, or a permit’s time."),
+    ((pm(3, 45), (700, 487)), "1", "a slip could hit a red box."),
+    ((pm(4, 30), (30, 30)), "2", "it’s too soon after the press before."),
+    ((pm(4), (686, 487)), "2", "it could be made if the press before came early."),
+  )
+
+  tab = planned("/?case=1&desk=10", shed_plan + [change])
+  presses = if change.0 == pm(4, 30) { 4 } else { 3 }
+  expect verdict(tab) == "The plan wins in {presses} presses, with no room."
+  expect tab.texts(css(".blamed .ordinal, .blame")) == [blamed, "To blame: {reason}"]
+}
+
 test "presses that find the stamp re-inking or the case closed do nothing" {
   set_time_limit(120s)
   tab = planned("/", shed_plan + [(pm(4), (100, 100)), (pm(7, 30), (100, 100))])
