@@ -1,9 +1,6 @@
 // The case on the desk, and the office clock that moves its sheets.
-import router
-import url
-import widgets/toasts
+import ./address
 import ./cases/cases { cases }
-import ./cases/remarks
 import ./pencil
 import ./progress
 import ./rules/attempt { Attempt }
@@ -19,13 +16,11 @@ const seeds = 1_000_000
 // Where the clerk can finish one of a case's desks, it can finish about nine in ten or more.
 const tries_for_a_desk = 20
 
-pub var case_index = case_in_address() else progress.next_case()
-var seed = seed_in_address() else cases[@case_index].first_seed
-pub var office = office_in_address(usual_office(@case_index, @seed))
+// The page opens with whatever its address asks for that can be had.
+pub var case_index = address.request.case_index else progress.next_case()
+pub var seed = address.request.seed else cases[@case_index].first_seed
+pub var office = opening_office(usual_office(@case_index, @seed))
 pub var attempt = Attempt(@office.deal)
-
-// Why the desk that the page opened with isn't the one that its address asked for.
-var apologies = apologies_for_address()
 
 // The time that the desk is drawn at.
 pub var now = 0
@@ -59,70 +54,12 @@ tested claim @attempt.deal == @office.deal
   and @forms.map(form => (form.needs, form.lifetime))
     == @case.forms.map(form => (form.needs, (form.hours - @office.strictness) * hour))
 
-fn case_in_address() -> Int? {
-  number = try router.query("case")?.to_int()
-  if 1 <= number <= cases.size { number - 1 } else { none }
-}
-
-fn seed_in_address() -> Int? { router.query("desk")?.to_int() }
-
-fn strictness_in_address() -> Strictness? { Strictness.of(try router.query("strict")?.to_int()) }
-
-fn office_in_address(usual: Office) -> Office {
-  usual.at(strictness_in_address() else 0) else usual
-}
-
-// Whether all that the address gives is this case, this desk and that strictness. A part may be
-// left out, or given twice.
-fn address_agrees(strictness: Strictness) -> Bool {
-  query = router.url.cut('#').0.cut('?').1 else ""
-  url.parse_query(query).all(part => match part.name {
-    "case" => part.value.to_int() == @case_index + 1
-    "desk" => part.value.to_int() == @seed
-    "strict" => part.value.to_int() == strictness
-    else => true
-  })
-}
-
-fn apologies_for_address() -> List<Text> {
-  asked = strictness_in_address() else 0
-  var reasons = List<Text>()
-  if not address_agrees(asked) { reasons.push(remarks.damaged_address) }
-  if asked != @office.strictness { reasons.push(remarks.too_strict(asked)) }
-  reasons
-}
-
-// They're made once, and only about that desk. Unlike a plain toast, one that has a button goes
-// when its task is stopped.
-task apologize {
-  restart on @case_index, @seed, @office.strictness
-
-  if @apologies.is_empty() { return }
-  text = @apologies.join(" ")
-  @apologies = []
-  _ = await toasts.show_with_button(text, "Noted", duration: 10s)
-}
-
-// The usual office's address has no `strict`. Back can bring an earlier desk's address, if a
-// fragment has been added since.
-task correct_address {
-  restart on router.url
-
-  has_spare_strict = @office.strictness == 0 and router.query("strict") is not none
-  if has_spare_strict or not address_agrees(@office.strictness) { write_address() }
-}
-
-// The address names the desk, so that a reload keeps it and a friend can be sent it.
-fn write_address() {
-  if @office.strictness == 0 {
-    router.replace("?case={@case_index + 1}&desk={@seed}")
-  } else {
-    router.replace("?case={@case_index + 1}&desk={@seed}&strict={@office.strictness}")
-  }
-}
-
 fn usual_office(index: Int, seed: Int) -> Office {
   Office(dealer.deal(cases[index].recipe(), seed) else panic("no workable paperwork was found"))
+}
+
+fn opening_office(usual: Office) -> Office {
+  usual.at(address.request.strictness else 0) else usual
 }
 
 pub fn open_case(index: Int) {
@@ -147,7 +84,7 @@ fn lay_desk(index: Int, new_seed: Int, take laid: Office) {
   @office = laid
   pencil.clear()
   start_over()
-  write_address()
+  address.write()
 }
 
 // The same desk and the same pencil presses, with other times on the permits.
@@ -156,7 +93,7 @@ pub fn ask_for(strictness: Strictness) {
   if strictness == @office.strictness { return }
   @office = @office.at(strictness) else return
   start_over()
-  write_address()
+  address.write()
 }
 
 pub fn demonstrate() {
