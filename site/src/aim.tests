@@ -6,8 +6,9 @@ import ./helpers/playing {
   tap_at, use_up_ink, wait_until,
 }
 import ./helpers/reading {
-  Pixel, box_middle, desk_box, impressions, ink_spent, middle_of, offset, pixel_at,
+  box_middle, desk_box, impressions, ink_spent, middle_of, offset, pixel_at,
 }
+import ./input/pixel { Pixel }
 
 with test_tabs
 

@@ -3,6 +3,7 @@ import site
 import widgets/toasts
 import ./game
 import ./hand
+import ./input/double_click
 import ./keyboard
 import ./pencil
 import ./progress
@@ -44,7 +45,7 @@ view Page() {
     class.with-plan={pencil.is_on_show and not game.is_reading_file}
     on.keydown={keyboard.key_down(event)}
     on.keyup={hand.release_arrow(event.key)}
-    on.pointerdown={hand.note_click(event)}
+    on.pointerdown={double_click.note_elsewhere(event)}
   >
     <header class="masthead">
       <h1>"In Triplicate"</h1>

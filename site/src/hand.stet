@@ -2,6 +2,8 @@
 import browser
 import page
 import ./game
+import ./input/double_click
+import ./input/pixel { Pixel }
 import ./pencil
 import ./rules/geometry { Point }
 import ./rules/office_time { hour }
@@ -17,19 +19,7 @@ var is_steered = false
 
 live is_with_mouse = @mouse is not none and not @is_steered and game.overlay is none
 
-// A place in the window.
-data Pixel { x: F64, y: F64 }
-
 var held_arrows = Set<Text>()
-
-// The latest click that wasn't on the desk, or that only set it going.
-var first_click: Click? = none
-
-data Click { milliseconds: F64, x: F64, y: F64 }
-
-// How far apart the halves of a double click or a double tap can be.
-const double_click_milliseconds = 500.0
-const double_click_pixels = 24.0
 
 pub live position = if game.is_demonstrating { clerk_position() } else { @aim }
 
@@ -114,31 +104,13 @@ fn put_under_mouse() {
 
 // A finger or a pen presses where it touches, and a mouse wherever the stamp is shown.
 pub fn press_at(event: PointerEvent) {
-  event.stop_propagation()  // So that the page doesn't take it for a click elsewhere.
-  if event.button != 0 or ends_double_click(event) { return }
-  if game.is_paused and not pencil.is_planning { note_click(event) }
+  if not double_click.admit(event) { return }
   if event.touch or event.pen { follow(event) }
   press()
 }
 
 fn press() {
   if pencil.is_planning { pencil.put(@aim) } else { game.stamp(@aim) }
-}
-
-// The page calls this, and so does each dialog, since a click never leaves one.
-pub fn note_click(event: PointerEvent) {
-  @first_click = Click { milliseconds: event.time_stamp, x: event.client_x, y: event.client_y }
-}
-
-pub fn forget_click() { @first_click = none }
-
-// The first half of a double click can end a pause, or close a dialog or the file and leave the
-// desk in its place.
-fn ends_double_click(event: PointerEvent) -> Bool {
-  first = @first_click else return false
-  event.time_stamp - first.milliseconds <= double_click_milliseconds
-    and (event.client_x - first.x).abs() <= double_click_pixels
-    and (event.client_y - first.y).abs() <= double_click_pixels
 }
 
 pub fn press_key(event: KeyEvent) {

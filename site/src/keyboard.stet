@@ -2,6 +2,7 @@
 import widgets/shortcuts { Command }
 import ./game { Pace }
 import ./hand
+import ./input/double_click
 import ./pencil
 
 pub type Shortcut =
@@ -56,7 +57,8 @@ pub fn key_down(event: KeyEvent) {
 fn run(shortcut: Shortcut) {
   match shortcut {
     :pause => {
-      hand.forget_click()  // A click straight after this is aimed, and isn't half of a double one.
+      // A click straight after this is aimed, and isn't half of a double one.
+      double_click.forget()
       game.toggle_pause()
     }
     :pace(pace) => game.set_pace(pace)

@@ -1,10 +1,11 @@
 // Plays the page as a person would. Points are in the desk's units, and times are office times.
 import test_tabs { BrowserTab, becomes_true, css, open_tab, wait }
 import ../cases/minutes { timestamp }
+import ../input/pixel { Pixel }
 import ../rules/deal { Deal }
 import ../rules/geometry { rect }
 import ../rules/office_time { hour, minute }
-import ./reading { Pixel, box_middle, impressions, ink_spent, number, offset, time_of_day }
+import ./reading { box_middle, impressions, ink_spent, number, offset, time_of_day }
 
 // Opens the page without sound, which the simulated browser lacks, and with fewer frames to run.
 pub fn open_office(address: Str) -> BrowserTab {

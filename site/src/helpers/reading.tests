@@ -1,5 +1,6 @@
 // Reads the page by what it draws, and not by what the rules know.
 import test_tabs { BoundingBox, BrowserTab, css }
+import ../input/pixel { Pixel }
 import ../rules/geometry { Rect, rect }
 
 pub fn number(tab: BrowserTab, selector: Str, attribute: Str) -> Int {
@@ -71,9 +72,6 @@ pub fn standings(tab: BrowserTab) -> List<Text> { tab.texts(css(".standing")) }
 
 // What the page says about its address, or "" if it says nothing.
 pub fn notices(tab: BrowserTab) -> Text { tab.texts(css(".toast")).join(" ") }
-
-// A place in the window.
-pub data Pixel { x: F64, y: F64 }
 
 // Where the desk is in the window.
 pub fn desk_box(tab: BrowserTab) -> BoundingBox { tab.bounding_box(css("#surface")) }

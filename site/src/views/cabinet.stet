@@ -1,17 +1,12 @@
 // The list of cases, with the seals that each has earned.
-import widgets/dialog
 import ../cases/cases { cases }
 import ../game
-import ../hand
 import ../progress
+import ./overlay { OverlayDialog }
 import ./seals { SealRow }
 
 pub view Cabinet() {
-  <dialog.Dialog
-    aria-label="The filing cabinet"
-    on.close={game.show(none)}
-    on.pointerdown={hand.note_click(event)}
-  >
+  <OverlayDialog aria-label="The filing cabinet">
     <h2>"The filing cabinet"</h2>
     <ol class="drawers">
       for index, case in cases key index {
@@ -29,5 +24,5 @@ pub view Cabinet() {
       }
     </ol>
     <button on.click={game.show(none)}>"Close"</button>
-  </dialog.Dialog>
+  </OverlayDialog>
 }

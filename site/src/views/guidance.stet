@@ -1,17 +1,11 @@
 // How to play.
-import widgets/dialog
 import widgets/shortcuts
 import ../game
-import ../hand
 import ../keyboard
+import ./overlay { OverlayDialog }
 
 pub view Guidance() {
-  <dialog.Dialog
-    class="guidance"
-    aria-label="How to play"
-    on.close={game.show(none)}
-    on.pointerdown={hand.note_click(event)}
-  >
+  <OverlayDialog class="guidance" aria-label="How to play">
     <h2 tabindex="-1" autofocus>"Guidance for applicants"</h2>
     <div class="parts">
       <div>
@@ -61,7 +55,7 @@ pub view Guidance() {
     </div>
     <shortcuts.Sheet class="keys" commands={keyboard.commands}/>
     <button class="primary" on.click={game.show(none)}>"Understood"</button>
-  </dialog.Dialog>
+  </OverlayDialog>
 }
 
 view Key(kind: Literal, sign: Str, name: Str, children: view()) {

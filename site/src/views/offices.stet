@@ -1,16 +1,11 @@
 // The choice of strictness, with what the clerk makes of this desk at each.
-import widgets/dialog
 import ../cases/remarks
 import ../game
-import ../hand
 import ../rules/office { Strictness }
+import ./overlay { OverlayDialog }
 
 pub view Offices() {
-  <dialog.Dialog
-    aria-label="Strictness of the office"
-    on.close={game.show(none)}
-    on.pointerdown={hand.note_click(event)}
-  >
+  <OverlayDialog aria-label="Strictness of the office">
     <h2>"How strict an office?"</h2>
     <p>
       "Every permit lasts that much less. A change starts you over, and keeps your pencil presses."
@@ -19,7 +14,7 @@ pub view Offices() {
       for strictness in 0..=3 { <Choice strictness={strictness}/> }
     </ul>
     <button on.click={game.show(none)}>"Close"</button>
-  </dialog.Dialog>
+  </OverlayDialog>
 }
 
 view Choice(strictness: Strictness) {

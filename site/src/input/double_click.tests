@@ -1,9 +1,9 @@
 import test_tabs { BrowserTab, css, wait }
-import ./helpers/playing {
+import ../helpers/playing {
   click_in_place, drawer, open_office, point_at, point_in_window, stamp_at, tap_at, tap_in_window,
   use_up_ink,
 }
-import ./helpers/reading { Pixel, desk_box, ink_spent, middle_of, notices, time_of_day }
+import ../helpers/reading { desk_box, ink_spent, middle_of, notices, time_of_day }
 
 with test_tabs
 
