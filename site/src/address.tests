@@ -4,7 +4,7 @@ import test_tabs { css, open_tab, wait }
 import ./helpers/desks { deal_of }
 import ./helpers/playing { ask_for, drawer, open_case, open_office }
 import ./helpers/reading { case_name, corners, hours, notices, offset, strictness_lines }
-import ./keyboard { commands }
+import ./input/keyboard { commands }
 
 with test_tabs
 

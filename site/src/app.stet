@@ -4,7 +4,8 @@ import widgets/toasts
 import ./game
 import ./hand
 import ./input/double_click
-import ./keyboard
+import ./input/keyboard
+import ./input/mouse  // Only for its tasks, which start with the page.
 import ./pencil
 import ./progress
 import ./rules/attempt { Attempt }
@@ -44,7 +45,7 @@ view Page() {
     class.planning={pencil.is_planning}
     class.with-plan={pencil.is_on_show and not game.is_reading_file}
     on.keydown={keyboard.key_down(event)}
-    on.keyup={hand.release_arrow(event.key)}
+    on.keyup={keyboard.key_up(event)}
     on.pointerdown={double_click.note_elsewhere(event)}
   >
     <header class="masthead">

@@ -2,7 +2,7 @@
 import test_tabs { BrowserTab, becomes_true, css, open_blank_tab }
 import ./helpers/playing { open_office, open_with_plan, shed_plan, use_up_ink }
 import ./helpers/reading { desk_box }
-import ./keyboard { commands }
+import ./input/keyboard { commands }
 
 with test_tabs
 

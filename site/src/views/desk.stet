@@ -4,7 +4,8 @@ import ../cases/case { letter }
 import ../cases/jottings
 import ../cases/remarks
 import ../game
-import ../hand
+import ../input/keyboard
+import ../input/pointer
 import ../pencil
 import ../rules/application { Entry }
 import ../rules/geometry { Point, Rect }
@@ -28,16 +29,16 @@ pub view Desk() {
     aria-label="The desk. The arrow keys move the stamp, and Space presses it."
     tabindex="0"
     autofocus
-    on.keydown.space.prevent={hand.press_key(event)}
-    on.keydown.enter.prevent={hand.press_key(event)}
+    on.keydown.space.prevent={keyboard.press_stamp(event)}
+    on.keydown.enter.prevent={keyboard.press_stamp(event)}
   >
     <svg
       id="surface"
       viewBox="0 0 {desk.width()} {desk.height()}"
       role="img"
       aria-label="Forms sliding on their tracks"
-      on.pointermove={hand.follow(event)}
-      on.pointerdown={hand.press_at(event)}
+      on.pointermove={pointer.follow(event)}
+      on.pointerdown={pointer.press(event)}
       on.pointerup={sound.wake()}
     >
       <Blotter/>

@@ -1,7 +1,7 @@
 // How to play.
 import widgets/shortcuts
 import ../game
-import ../keyboard
+import ../input/keyboard
 import ./overlay { OverlayDialog }
 
 pub view Guidance() {

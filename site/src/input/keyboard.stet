@@ -1,9 +1,10 @@
-// The keys that work anywhere on the page.
+// What each key does.
 import widgets/shortcuts { Command }
-import ./game { Pace }
-import ./hand
-import ./input/double_click
-import ./pencil
+import ../game { Pace }
+import ../hand
+import ../pencil
+import ./arrows
+import ./double_click
 
 pub type Shortcut =
   | pause
@@ -41,6 +42,14 @@ pub const commands: List<Command<Shortcut>> = [
 
 var listener = shortcuts.Listener()
 
+// Space or Enter, while the desk has the focus.
+pub fn press_stamp(event: KeyEvent) {
+  if not event.repeat { hand.press() }
+}
+
+pub fn key_up(event: KeyEvent) { arrows.release(event.key) }
+
+// These keys work anywhere on the page.
 pub fn key_down(event: KeyEvent) {
   // In the file, the arrows are left to scroll. With Alt or Meta, they're the browser's.
   is_steering =
@@ -48,7 +57,7 @@ pub fn key_down(event: KeyEvent) {
   if is_steering {
     event.prevent_default()
     Window.focus("desk")
-    hand.hold_arrow(event.key)
+    arrows.hold(event.key)
   } else if @listener.press(event, commands) is some(shortcut) {
     if not event.repeat or shortcut is :step(_) { run(shortcut) }
   }

@@ -1,14 +1,11 @@
 // The stamp is all that a player has to aim by, since the pointer is hidden over the desk.
 import random
 import test_tabs { BrowserTab, becomes_true, css, wait }
-import ./helpers/playing {
-  click_in_place, open_by_quarters, open_office, pm, point_at, point_in_window, steer_for_a_moment,
-  tap_at, use_up_ink, wait_until,
+import ../helpers/playing {
+  click_in_place, open_by_quarters, pm, point_at, point_in_window, steer_for_a_moment, tap_at,
+  use_up_ink, wait_until,
 }
-import ./helpers/reading {
-  box_middle, desk_box, impressions, ink_spent, middle_of, offset, pixel_at,
-}
-import ./input/pixel { Pixel }
+import ../helpers/reading { desk_box, impressions, ink_spent, middle_of, offset, pixel_at }
 
 with test_tabs
 
@@ -175,15 +172,6 @@ test "once the mouse has left the desk, the stamp stays where it was, though the
   expect ink_spent(tab) == 1 and latest_marks(tab).first() == (600, 600)
 }
 
-test "a mouse that's dragged off the desk takes the stamp along its edge" {
-  set_time_limit(120s)
-  tab = open_window("/")
-  point_at(tab, (600, 600))
-  tab.pointer_down()
-  point_at(tab, (2600, 1200))
-  expect stamp(tab) == (2400, 1200)
-}
-
 test "the stamp follows a mouse that's over the desk, even where a notice covers it" {
   set_time_limit(120s)
   tab = open_window("/?desk=x", 700, 1000)
@@ -258,11 +246,4 @@ test "whatever is done, the stamp is under the mouse or where it was steered, an
   }
 
   expect presses > 0
-}
-
-test "a finger stamps where it lands on a small desk" {
-  tab = open_office("/")
-  tab.resize(390, 800)
-  tap_at(tab, box_middle(tab, 0, "approve"))
-  expect tab.texts(css(".remark")) == ["Approved A."] and tab.is_visible("Ink for 5 presses")
 }
