@@ -6,9 +6,9 @@
 .cross text { font: 700 64px var(--font-sans); text-anchor: middle; fill: white; }
 
 .pencil-ring { color: #e0189a; pointer-events: none; }
-.pencil-ring circle { fill: none; stroke: currentColor; stroke-width: 12; }
-.pencil-ring .edge circle { stroke: #ffd9f1; stroke-width: 18; }
-.pencil-ring.due .closing { stroke-width: 28; }
+.pencil-ring :global(circle) { fill: none; stroke: currentColor; stroke-width: 12; }
+.pencil-ring :global(.edge circle) { stroke: #ffd9f1; stroke-width: 18; }
+.pencil-ring.due :global(.closing) { stroke-width: 28; }
 .pencil-ring .spot { fill: currentColor; stroke: white; stroke-width: 8; paint-order: stroke; }
 
 .pencil-ring text {

@@ -3,7 +3,7 @@ import ../pencil
 import ../rules/chances { Room }
 import ../rules/geometry { Point, Rect }
 import ../rules/sheet { Press, desk, stamp_radius }
-import ./chalk { closing_radius, countdown, is_due }
+import ./rings { Rings, countdown, is_due }
 
 // A cross for each pencil press, with its number beside it. Those of other moments are faint.
 pub view PencilCrosses() {
@@ -25,8 +25,8 @@ pub view PencilCrosses() {
 
 const dot_radius = 5
 
-// Where the plan presses next. It keeps time as the clerk's chalk does, but it's pink and unbroken,
-// and its label is beneath it, so both can be read at one spot.
+// Where the plan presses next. Unlike the clerk's chalk, it's pink and unbroken, and its label is
+// beneath it, so both can be read at one spot.
 pub view PencilRing(press: Press, room: Room?) {
   label = Rect { ..desk.grown(-170), bottom: desk.bottom - 20 }.nearest_to(press.point.plus(Point {
     x: 0,
@@ -38,12 +38,7 @@ pub view PencilRing(press: Press, room: Room?) {
     class.due={is_due(press)}
     transform="translate({press.point.x} {press.point.y})"
   >
-    for stroke in 0..2 {
-      <g class.edge={stroke == 0}>
-        <circle r={stamp_radius + 14}/>
-        <circle class="closing" r={closing_radius(press)}/>
-      </g>
-    }
+    <Rings press={press}/>
     <circle class="spot" r={room?.units else dot_radius}/>
     <text x={label.x} y={label.y}>"pencil: {countdown(press)}"</text>
   </g>
