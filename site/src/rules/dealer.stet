@@ -57,8 +57,7 @@ pub fn deal(recipe: Recipe, seed: Int) -> Deal? {
     scant = Paperwork { forms, ink: recipe.meetings.size }
     plan = clerk.find_plan(Application(scant), 0, :tight) else continue
     if plan.size < recipe.meetings.size { continue }
-    found = Deal.of(Paperwork { forms, ink: recipe.ink }, plan) else continue
-    if is_sound(Application(found.paperwork), found.plan, :tight) { return with_more_room(found) }
+    if checked_deal(Paperwork { forms, ink: recipe.ink }, plan) is some(found) { return found }
   }
 
   none
@@ -71,13 +70,19 @@ pub fn deal_as_laid(paperwork: Paperwork) -> Deal? {
     any room: Room { survives_slips(found.paperwork, [], found.plan, room) }
   }
 
-  plan = try clerk.find_plan(Application(paperwork), 0, :tight)
-  found = try Deal.of(paperwork, plan)
-  if is_sound(Application(found.paperwork), found.plan, :tight) {
-    with_more_room(found)
-  } else {
-    none
+  checked_deal(paperwork, try clerk.find_plan(Application(paperwork), 0, :tight))
+}
+
+// A deal, if the clerk's plan wins and a hand could follow it.
+fn checked_deal(paperwork: Paperwork, plan: List<Press>) -> Deal? {
+  claim if result is some(found) { found.paperwork == paperwork }
+  claim if result is some(found) {
+    any room: Room { survives_slips(found.paperwork, [], found.plan, room) }
   }
+
+  found = try Deal.of(paperwork, plan)
+  if not is_sound(Application(found.paperwork), found.plan, :tight) { return none }
+  with_more_room(found)
 }
 
 // Tight room alone decides which desk is dealt and how many presses it takes, since an address has
