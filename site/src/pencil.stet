@@ -13,12 +13,12 @@ pub var moment: Int? = none
 // Whether the last thing that the player did was to try for one pencil press too many.
 pub var was_refused = false
 
-// Whether the plan has been a winning one since it was last changed or begun again.
-var has_won = false
-
 pub live waiting = @sketch.waiting(game.now)
 pub live outcomes = forecast.outcomes(game.application, @sketch, game.now)
 pub live win = forecast.win(game.application, @waiting, game.now)
+
+// Whether the plan has been a winning one since it was last changed or begun again.
+var has_won = false
 
 pub live is_spoiled = @has_won and @win is none
 
@@ -72,28 +72,31 @@ pub fn leave() {
 pub fn put(point: Point) {
   time = @moment else return
   @was_refused = not @sketch.put(Press { time, point })
-  if not @was_refused { @has_won = @win is not none }
+  if not @was_refused { judge_afresh() }
 }
 
 pub fn rub_out(time: Int) {
   chosen = @moment else return
   @sketch.rub_out(time)
-  @has_won = @win is not none
+  judge_afresh()
 
   // The timeline may be shorter now.
   go_to(chosen)
 }
 
-// The player has just made a real press.
+// The player has just made a real press, which may be what a losing plan lacked.
 pub fn note_press(time: Int) {
   @sketch.use_up(time)
-  @has_won = @has_won or @win is not none
+  if not @has_won { judge_afresh() }
 }
 
 // A new attempt has just begun.
 pub fn rewind() {
   @sketch.rewind()
-  @has_won = @win is not none
+  judge_afresh()
 }
 
 pub fn clear() { @sketch = Sketch() }
+
+// Forgets what the plan used to do, so that only play from here on can spoil it.
+fn judge_afresh() { @has_won = @win is not none }
