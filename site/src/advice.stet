@@ -1,8 +1,8 @@
 // The clerk's advice, which follows the game once it has been asked for.
 import ./game
 import ./pencil
-import ./rules/chances { leeway }
 import ./rules/clerk { Advice }
+import ./rules/room { leeway }
 
 var latest: Advice? = none
 

@@ -2,8 +2,9 @@
 import ./game
 import ./rules/forecast
 import ./rules/geometry { Point }
+import ./rules/office_time { quarter }
 import ./rules/sheet { Press }
-import ./rules/sketch { Sketch, first_moment, quarter }
+import ./rules/sketch { Sketch, first_moment }
 
 pub var sketch = Sketch()
 

@@ -1,8 +1,10 @@
 // Which press keeps a winning plan from having more room.
 import ./application { Application }
-import ./chances { Room, is_clear, leeway }
+import ./chances { is_clear }
+import ./office_time { quarter }
 import ./paperwork { Paperwork }
 import ./permit { Permit, marks_of, permits_after }
+import ./room { Room }
 import ./sheet { Press }
 import ./slips { is_surely_inked, is_unhurried, sure_permits }
 
@@ -55,7 +57,7 @@ pub fn find_sleeper(
   var spare_ink = application.ink_left() - plan.size
   for next in 1..plan.size {
     sleeper =
-      penciled.first_where(press => press.time == plan[next - 1].time + leeway) else continue
+      penciled.first_where(press => press.time == plan[next - 1].time + quarter) else continue
     spare_ink -= 1
     is_safe = application.paperwork.forms.all(form => is_clear(form.sheet, sleeper, room))
     if not (spare_ink >= 0 and is_safe and is_unhurried([sleeper, plan[next]])) {

@@ -1,20 +1,12 @@
 // The presses worth considering in one cycle of the desk. Each leaves room for a human hand.
 import ./geometry { Point, Rect }
 import ./layout { Field }
-import ./office_time { cycle, hour, minute }
+import ./office_time { cycle, quarter }
 import ./paperwork { Paperwork }
 import ./regulations { is_canceling }
+import ./room { Room, is_near, leeway }
 import ./sheet { Press, Sheet }
 import ./track { Track, is_between, keeps_its_way }
-
-// A chance still hits its boxes if the press is this early or late.
-pub const leeway = 15 * minute
-
-// How far off the press can be as well, both across the desk and down it.
-pub table Room | units: Int {
-  ample        | 30
-  tight        | 12
-}
 
 pub data Target { form: Size, field: Field }
 
@@ -32,12 +24,12 @@ pub fn chances(paperwork: Paperwork, room: Room) -> List<Chance> {
   }
 
   var found = List<Chance>()
-  for time in 0..cycle by leeway {
+  for time in 0..cycle by quarter {
     invariant if is_regular {
       every chance in found { is_forgiving(paperwork, chance, room) }
     }
 
-    prove time.floor_mod(leeway) == 0
+    prove time.floor_mod(quarter) == 0
     dangers = paperwork.forms.map(form => danger_area(form.sheet, time, room))
     for patch in patches(paperwork, time, room) {
       invariant if is_regular {
@@ -54,7 +46,7 @@ pub fn chances(paperwork: Paperwork, room: Room) -> List<Chance> {
   found
 }
 
-pub fn turns_on_the_quarter(track: Track) -> Bool { track.lead.floor_mod(leeway) == 0 }
+pub fn turns_on_the_quarter(track: Track) -> Bool { track.lead.floor_mod(quarter) == 0 }
 
 // A press that's a quarter of an hour early or late, and off by up to the room, still does all that
 // the chance promised.
@@ -64,12 +56,6 @@ spec fn is_forgiving(paperwork: Paperwork, chance: Chance, room: Room) -> Bool {
       not is_canceling(paperwork, press) and hits_all(paperwork, chance.targets, press)
     }
   }
-}
-
-pub spec fn is_near(made: Press, meant: Press, room: Room) -> Bool {
-  (made.time - meant.time).abs() <= hour / 4
-    and (made.point.x - meant.point.x).abs() <= room.units
-    and (made.point.y - meant.point.y).abs() <= room.units
 }
 
 // A patch for each set of boxes that overlap, including each box by itself.
@@ -111,7 +97,7 @@ pub fn is_sure_hit(sheet: Sheet, field: Field, press: Press, room: Room) -> Bool
 }
 
 // The part of the desk that a box covers for the whole of the leeway. The dealer's tracks turn
-// round only at multiples of the leeway, so three samples take in the whole movement.
+// round only on the quarter hour, so three samples take in the whole movement.
 fn sure_area(sheet: Sheet, field: Field, time: Int, room: Room) -> Rect? {
   claim if result is some(area) and is_in_step(sheet.track, time) {
     every press: Press {
@@ -203,7 +189,7 @@ spec fn is_around(press: Press, time: Int, area: Rect, room: Room) -> Bool {
 }
 
 pub fn is_in_step(track: Track, time: Int) -> Bool {
-  turns_on_the_quarter(track) and time.floor_mod(leeway) == 0
+  turns_on_the_quarter(track) and time.floor_mod(quarter) == 0
 }
 
 // At each moment of the leeway, a sheet is between two of the three places that are sampled.

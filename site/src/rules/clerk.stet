@@ -1,10 +1,11 @@
 // The clerk searches for the shortest sequence of presses that a person could follow.
 import ./application { Application, presses_of, reinking_time }
-import ./chances { Chance, Room, chances, leeway }
+import ./chances { Chance, chances }
 import ./office_time { cycle, minute }
 import ./outlook { counts, fewest_presses }
 import ./paperwork { Form }
 import ./permit { Permit }
+import ./room { Room, leeway }
 import ./sheet { Press }
 import ./slips { is_sound, survives_slips }
 

@@ -2,13 +2,14 @@
 // dealt if the clerk, who isn't told of the meetings, can find a way through it.
 import random { Rng }
 import ./application { Application }
-import ./chances { Room, Target, is_clear, leeway, turns_on_the_quarter }
+import ./chances { Target, is_clear, turns_on_the_quarter }
 import ./clerk
 import ./deal { Deal }
 import ./geometry { Point }
-import ./layout { Field, Layout }
-import ./office_time { cycle, hour }
+import ./layout { Layout }
+import ./office_time { cycle, hour, quarter }
 import ./paperwork { Form, Paperwork }
+import ./room { Room }
 import ./sheet { Press, Sheet, desk }
 import ./slips { is_sound, survives_slips }
 import ./track { Track }
@@ -188,7 +189,7 @@ fn track_through(
   claim if result is some(track) { is_well_laid(layout, track) }
 
   for _ in 0..tries_for_a_track {
-    lead = rng.below(cycle / leeway) * leeway
+    lead = rng.below(cycle / quarter) * quarter
     traveled = Track { start: Point { x: 0, y: 0 }, end: journey, lead }.position(time)
     start = corner.minus(traveled)
     end = start.plus(journey)

@@ -2,11 +2,10 @@
 // judges a real press.
 import ./application { Application, Entry, presses_of }
 import ./blame { Fault, find_fault, find_sleeper }
-import ./chances { Room }
-import ./layout { Field }
 import ./paperwork { Paperwork }
 import ./permit { are_fair }
 import ./regulations { are_allowed, wins }
+import ./room { Room }
 import ./sheet { Press }
 import ./sketch { Sketch }
 import ./slips { always_wins, is_sure_win }

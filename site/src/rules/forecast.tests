@@ -1,9 +1,8 @@
 import ./blame { Weakness }
 import ./geometry { Point }
 import ./layout { Field }
-import ./office_time { hour }
+import ./office_time { hour, quarter }
 import ./samples { press, still_form }
-import ./sketch { quarter }
 
 fn two_forms(ink: Size) -> Application {
   Application(Paperwork {

@@ -1,9 +1,9 @@
 // The same desk in a stricter office, where every permit lasts less long.
-import ./chances { Room }
 import ./deal { Deal }
 import ./dealer
 import ./office_time { hour }
 import ./paperwork { Form, Paperwork }
+import ./room { Room }
 import ./slips { survives_slips }
 
 // How many hours come off each permit. It's 0 in the usual office.

@@ -1,10 +1,7 @@
 // The presses that a player has penciled, and which of them are still waiting to be made.
-import ./chances { leeway }
-import ./office_time { hour }
+import ./office_time { hour, quarter }
+import ./room { leeway }
 import ./sheet { Press }
-
-// The pencil's moments are whole quarter hours.
-pub const quarter = hour / 4
 
 pub const most_presses = 8
 const look_ahead = 36 * hour

@@ -1,9 +1,10 @@
 // Whether a whole plan leaves room for a human hand.
 import ./application { Application, presses_of, reinking_time }
-import ./chances { Room, is_clear, is_in_step, is_near, is_sure_hit, leeway }
+import ./chances { is_clear, is_in_step, is_sure_hit }
 import ./paperwork { Paperwork }
 import ./permit { Permit, are_valid }
 import ./regulations { are_allowed, ends_in_grant, is_held, wins }
+import ./room { Room, is_near, leeway }
 import ./sheet { Press }
 
 // The plan can be begun after the `past` presses, and it wins with any mix of slips that are within

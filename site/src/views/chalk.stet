@@ -1,4 +1,4 @@
-import ../rules/chances { Room }
+import ../rules/room { Room }
 import ../rules/sheet { Press, stamp_radius }
 import ./rings { Rings, countdown, is_due }
 

@@ -1,7 +1,7 @@
 // What the pencil draws on the desk itself.
 import ../pencil
-import ../rules/chances { Room }
 import ../rules/geometry { Point, Rect }
+import ../rules/room { Room }
 import ../rules/sheet { Press, desk, stamp_radius }
 import ./rings { Rings, countdown, is_due }
 

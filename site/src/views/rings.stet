@@ -1,7 +1,7 @@
 // The rings that count down to a press, whether it's in the clerk's chalk or in pencil.
 import ../game
-import ../rules/chances { leeway }
 import ../rules/office_time { hour }
+import ../rules/room { leeway }
 import ../rules/sheet { Press, stamp_radius }
 
 const ring_radius = stamp_radius + 14

@@ -2,7 +2,7 @@
 import icons { Icon }
 import ../cases/minutes { timestamp }
 import ../pencil
-import ../rules/sketch { quarter }
+import ../rules/office_time { quarter }
 
 pub view Timeline(moment: Int) {
   <div class="timeline">
