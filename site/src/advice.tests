@@ -36,10 +36,10 @@ test "a missed ring moves on, and starting over sends the clerk away" {
   set_time_limit(120s)
   tab = open_office("/")
   tab.press("h")
-  first = tab.texts(css(".advice"))
+  first = tab.texts(css(".hint"))
   expect first[0].starts_with("The clerk says to press on the chalk spot")
   wait(14s)
-  expect tab.texts(css(".advice")) != first and tab.count(css(".chalk")) == 1
+  expect tab.texts(css(".hint")) != first and tab.count(css(".chalk")) == 1
   tab.click("Start over")
   expect tab.count(css(".chalk")) == 0 and not tab.is_disabled("Ask the clerk")
 }
@@ -52,7 +52,7 @@ test "the clerk admits to seeing no way" {
     wait(600ms)
   }
 
-  expect tab.has_text(css(".advice"), "can’t see a way") and tab.count(css(".chalk")) == 0
+  expect tab.has_text(css(".hint"), "can’t see a way") and tab.count(css(".chalk")) == 0
 }
 
 test "the clerk finishes every case on screen, and hands back a clean desk and no seals" {
@@ -65,7 +65,7 @@ test "the clerk finishes every case on screen, and hands back a clean desk and n
   expect tab.texts(css(".ink-left")) == ink
   wait_for_grant(tab)
   wait(2s)
-  expect tab.count(css(".impression")) == 0 and tab.count(css(".notice")) == 0
+  expect tab.count(css(".impression")) == 0 and tab.count(css(".banner")) == 0
   tab.click("Cases")
   expect tab.count(css(".earned")) == 0
 }
@@ -205,7 +205,7 @@ test "a player who has watched the clerk can still earn three seals" {
   tab = open_office("/")
   tab.set_frame_rate(10)
   tab.click("Watch the clerk")
-  expect becomes_true(30s, () => tab.count(css(".notice")) == 0)
+  expect becomes_true(30s, () => tab.count(css(".banner")) == 0)
   follow_plan(tab, deal_of(1))
   wait(2s)
   expect tab.texts(css(".file h2")) == ["Granted"] and tab.count(css(".seals .earned")) == 3

@@ -16,7 +16,7 @@ test "a wasted press uses one up, the next is missed, and starting over has them
   set_time_limit(120s)
   tab = open_with_plan(shed_plan)
   wait_until(tab, pm(3, 45))
-  expect verdict(tab) == roomy_win and tab.count(css(".notice")) == 0
+  expect verdict(tab) == roomy_win and tab.count(css(".banner")) == 0
   stamp_at(tab, (100, 100))
   expect crossed_out(tab) == ["1"]
     and outcomes(tab) == [
@@ -24,7 +24,7 @@ test "a wasted press uses one up, the next is missed, and starting over has them
       "Refused B and C, for want of a valid prerequisite.",
       "Refused D, for want of a valid prerequisite.",
     ]
-  expect verdict(tab) == "The plan no longer wins." and tab.texts(css(".notice")) == [verdict(tab)]
+  expect verdict(tab) == "The plan no longer wins." and tab.texts(css(".banner")) == [verdict(tab)]
   wait_until(tab, pm(5, 30))
   expect crossed_out(tab) == ["1"] and offset(tab, ".pencil-ring") == (1767, 631)
   wait_until(tab, pm(5, 45))
@@ -42,7 +42,7 @@ test "after watching the clerk, following the rings unsteadily earns three seals
   tab = open_with_plan(shed_plan)
   tab.click("Watch the clerk")
   expect tab.count(css(".plan, .pencil-ring")) == 0
-  expect becomes_true(30s, () => tab.count(css(".notice")) == 0)
+  expect becomes_true(30s, () => tab.count(css(".banner")) == 0)
   expect crossed_out(tab).is_empty() and verdict(tab) == roomy_win
   for done, (time, point) in shed_plan {
     expect becomes_true(15s, () => is_now(tab))

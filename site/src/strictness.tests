@@ -57,7 +57,7 @@ test "an address's strictness lasts until a case is opened" {
   tab.press("3")
   tab.click("Watch the clerk")
   expect becomes_true(30s, () => tab.texts(css(".remark")) == ["Approved E."])
-  expect becomes_true(2s, () => tab.count(css(".notice")) == 0)
+  expect becomes_true(2s, () => tab.count(css(".banner")) == 0)
   expect hours(tab) == strict
   tab.click("New desk")
   expect hours(tab) == strict and tab.address().ends_with("&strict=2")

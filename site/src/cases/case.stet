@@ -9,7 +9,8 @@ pub data Wording { title: Text, finding: Text, small_print: Text, needs: List<Si
 pub data Case {
   name: Text,
   story: Text,
-  advice: Text,
+  // It's printed under the desk, until the clerk is asked for advice.
+  tip: Text,
   happy_ending: Text,
   sad_ending: Text,
   forms: List<Wording>,

@@ -11,7 +11,7 @@ const traps: List<Layout> = [:middle_slip, :right_slip, :left_page, :high_trap, 
 const shed = Case {
   name: "A shed",
   story: "You would like a shed. First you will need a permit to apply.",
-  advice: "Stamp the green box on Form A, then wait until the green boxes of B and C slide over each other.",
+  tip: "Stamp the green box on Form A, then wait until the green boxes of B and C slide over each other.",
   happy_ending: "You may have a shed. It must be begun by last Thursday.",
   sad_ending: "There will be no shed. The patch of grass has been told.",
   forms: [
@@ -53,7 +53,7 @@ const shed = Case {
 const door = Case {
   name: "A door",
   story: "The shed was built exactly as approved. The approval did not mention a door.",
-  advice: "Five forms, and ink for four presses. Watch a full turn of the clock to see where B, C and D meet.",
+  tip: "Five forms, and ink for four presses. Watch a full turn of the clock to see where B, C and D meet.",
   happy_ending: "You may have a door. It opens inward on odd dates.",
   sad_ending: "The shed remains sealed. Your hammer is inside.",
   forms: [
@@ -102,7 +102,7 @@ const door = Case {
 const window = Case {
   name: "A window",
   story: "It is dark in the shed. Daylight is the property of the council.",
-  advice: "Start with A and B. A may not last, so catch its blue renewal box along with C’s green one.",
+  tip: "Start with A and B. A may not last, so catch its blue renewal box along with C’s green one.",
   happy_ending: "You may have a window. The view is of this office.",
   sad_ending: "The shed stays dark. Please do not get used to it, as that needs a permit.",
   forms: [
@@ -163,7 +163,7 @@ const window = Case {
 const cat = Case {
   name: "A cat",
   story: "A cat has moved into the shed without applying.",
-  advice: "A renewal needs no prerequisites, so B can be kept alive long after A has expired.",
+  tip: "A renewal needs no prerequisites, so B can be kept alive long after A has expired.",
   happy_ending: "The cat may stay. It has moved next door.",
   sad_ending: "The cat has been ordered to leave. It is sitting on the order.",
   forms: [
@@ -232,7 +232,7 @@ const cat = Case {
 const tea = Case {
   name: "A cup of tea",
   story: "After all that, you would like a cup of tea in the shed.",
-  advice: "Twice in each turn of the clock, three useful boxes meet. Mind the wide red ones.",
+  tip: "Twice in each turn of the clock, three useful boxes meet. Mind the wide red ones.",
   happy_ending: "You may have the tea. It went cold on Tuesday.",
   sad_ending: "No tea. You may look at the mug.",
   forms: [
@@ -300,7 +300,7 @@ const tea = Case {
 const peace = Case {
   name: "Some peace",
   story: "You would like to stop applying for things. There is a form for that.",
-  advice: "Everything you’ve learned, in triplicate. Keep B alive, or you won’t exist to collect the permit.",
+  tip: "Everything you’ve learned, in triplicate. Keep B alive, or you won’t exist to collect the permit.",
   happy_ending: "You may stop applying. This permit must be applied for daily.",
   sad_ending: "You must go on applying. The office looks forward to it.",
   forms: [

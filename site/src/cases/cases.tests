@@ -17,7 +17,7 @@ test "after the first case, there isn't the ink to stamp the forms one at a time
   for case in cases[1..] { expect case.ink < case.forms.size }
 }
 
-test "every meeting that a case's advice tells of can be stamped, on any desk" {
+test "every meeting that a case's tip tells of can be stamped, on any desk" {
   case = each(1..=cases.size)
   found = chances(deal_of(case, each(12..20)).paperwork, :tight)
   expect any opening in 0..12 {

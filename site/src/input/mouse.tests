@@ -83,7 +83,7 @@ fn shift_desk(tab: BrowserTab, shift: Shift) -> Pixel {
       tab.press("l")
       expect_true_click(tab)
       tab.press(if shift == :new_desk { "n" } else { "v" })
-      expect becomes_true(30s, () => tab.count(css(".notice")) == 0)
+      expect becomes_true(30s, () => tab.count(css(".banner")) == 0)
     }
     :applying_again => {
       use_up_ink(tab)

@@ -19,17 +19,17 @@ pub data Advice { presses: List<Press>, room: Room }
 data Line { presses: List<Press>, time: Int, permits: List<Permit> }
 
 // The fewest presses that finish the application with this much room, and with the ink that it has
-// left. The first comes at least `notice` after `now`.
+// left. The first comes at least `delay` after `now`.
 pub fn find_plan(
   application: Application,
   now: Int,
   room: Room,
-  notice: Int = reaching_time,
+  delay: Int = reaching_time,
   most_presses: Int = Int.max_value(),
 ) -> List<Press>? {
   claim if result is some(plan) { plan.size <= most_presses }
 
-  var earliest = now + notice
+  var earliest = now + delay
   if application.entries.last() is some(last) {
     earliest = max(earliest, last.press.time + reinking_time)
   }
@@ -59,14 +59,14 @@ pub fn roomier_plan(
   application: Application,
   now: Int,
   tight: [Press],
-  notice: Int = reaching_time,
+  delay: Int = reaching_time,
 ) -> List<Press>? {
   claim if result is some(plan) {
     plan.size <= tight.size
       and survives_slips(application.paperwork, presses_of(application.entries), plan, :ample)
   }
 
-  plan = try find_plan(application, now, :ample, notice: notice, most_presses: tight.size)
+  plan = try find_plan(application, now, :ample, delay: delay, most_presses: tight.size)
   if is_sound(application, plan, :ample) { plan } else { none }
 }
 
@@ -93,9 +93,9 @@ pub fn advise(application: Application, now: Int, earlier: Advice?) -> Advice? {
     }
   }
 
-  for notice in [reaching_time, 0] {
-    tight = find_plan(application, now, :tight, notice: notice) else continue
-    if roomier_plan(application, now, tight, notice: notice) is some(presses) {
+  for delay in [reaching_time, 0] {
+    tight = find_plan(application, now, :tight, delay: delay) else continue
+    if roomier_plan(application, now, tight, delay: delay) is some(presses) {
       return Advice { presses, room: :ample }
     }
 

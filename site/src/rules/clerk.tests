@@ -276,7 +276,7 @@ test "the first desks, and case 6, desk 2, are won with any mix of slips of 30 u
 
 // The way that the clerk would see if it cared nothing for ample room.
 fn tight_way(application: Application, now: Int) -> List<Press>? {
-  find_plan(application, now, :tight) else try find_plan(application, now, :tight, notice: 0)
+  find_plan(application, now, :tight) else try find_plan(application, now, :tight, delay: 0)
 }
 
 test "partway through an attempt, room costs no press and no way, and the spot holds" (seed: u16) {

@@ -156,7 +156,7 @@ fn propose(recipe: Recipe, edit rng: Rng) -> List<Form>? {
     }
   }
 
-  // A case's advice tells of its meetings, so none may be spoiled by a box that cancels.
+  // A case's tip tells of its meetings, so none may be spoiled by a box that cancels.
   if sheets.any((_, sheet) => presses.any(press => not is_clear(sheet, press, :tight))) {
     return none
   }
@@ -174,8 +174,8 @@ fn meeting_point(meeting: Meeting, sheets: Map<Size, Sheet>, time: Int, edit rng
     if sheets.get(target.form) is some(sheet) { return sheet.box_at(target.field, time).center() }
   }
 
-  room = desk.grown(-350)
-  Point { x: rng.between(room.left, room.right), y: rng.between(room.top, room.bottom) }
+  inner = desk.grown(-350)
+  Point { x: rng.between(inner.left, inner.right), y: rng.between(inner.top, inner.bottom) }
 }
 
 // A track that has the sheet's corner at this point at this time, and keeps the sheet on the desk.

@@ -14,7 +14,7 @@
 
 .desk-frame:focus-visible { outline: 2px solid #e9d27a66; outline-offset: 2px; }
 
-.notice {
+.banner {
   position: absolute;
   inset: -9px 0 auto;
   width: fit-content;
@@ -30,7 +30,7 @@
   pointer-events: none;
 }
 
-.notice.warning { background: #ffcac4; }
+.banner.warning { background: #ffcac4; }
 
 #surface {
   display: block;

@@ -58,7 +58,7 @@ pub view Desk() {
       }
     </svg>
     if pencil.is_planning {
-      <p class="notice" class.warning={pencil.was_refused} role="status">
+      <p class="banner" class.warning={pencil.was_refused} role="status">
         if pencil.was_refused {
           "A plan holds only eight presses. Rub one out first."
         } else {
@@ -66,11 +66,11 @@ pub view Desk() {
         }
       </p>
     } else if game.is_paused {
-      <p class="notice">"Gone to lunch. Press the desk to carry on."</p>
+      <p class="banner">"Gone to lunch. Press the desk to carry on."</p>
     } else if game.is_demonstrating {
-      <p class="notice">"The clerk has the stamp. Your turn is next."</p>
+      <p class="banner">"The clerk has the stamp. Your turn is next."</p>
     } else if pencil.is_spoiled {
-      <p class="notice warning">{jottings.spoiled}</p>
+      <p class="banner warning">{jottings.spoiled}</p>
     }
   </div>
 }

@@ -135,7 +135,7 @@ test "a change takes the stamp back from the clerk, and forgets its advice" {
   set_time_limit(120s)
   tab = open_office("/?case=3")
   tab.press(each("v", "h"))
-  expect tab.count(css(".notice, .chalk")) == 1
+  expect tab.count(css(".banner, .chalk")) == 1
   ask_for(tab, 2)
-  expect tab.count(css(".notice, .chalk")) == 0 and tab.is_visible("The clerk does it in 5.")
+  expect tab.count(css(".banner, .chalk")) == 0 and tab.is_visible("The clerk does it in 5.")
 }

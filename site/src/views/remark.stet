@@ -1,4 +1,4 @@
-// The line under the desk, which says what the last press did.
+// The lines under the desk, which say what the last press did and hint at the next.
 import ../advice
 import ../cases/minutes { timestamp }
 import ../cases/remarks
@@ -18,12 +18,13 @@ pub view Remark() {
       }
       if @is_hopeless { <strong>" There isn’t enough ink left to finish."</strong> }
     </p>
-    <p class="advice" aria-live="polite">{tip()}</p>
+    <p class="hint" aria-live="polite">{hint()}</p>
   </div>
 }
 
-fn tip() -> Text {
-  if not advice.is_wanted { return game.case.advice }
+// The case's tip, or the clerk's advice once that's been asked for.
+fn hint() -> Text {
+  if not advice.is_wanted { return game.case.tip }
   press =
     advice.next_press else return "The clerk can’t see a way from here, and suggests starting over."
   "The clerk says to press on the chalk spot as the ring closes, on {timestamp(press.time)}."

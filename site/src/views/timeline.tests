@@ -94,13 +94,13 @@ test "a dialog leaves planning as it was, and choosing a case leaves it" {
 test "the clerk's advice is hidden while planning, and comes back as it was" {
   tab = open_office("/")
   tab.press("h")
-  before = (offset(tab, ".chalk"), tab.texts(css(".advice")))
+  before = (offset(tab, ".chalk"), tab.texts(css(".hint")))
   tab.press("l")
   go_to(tab, pm(20))
   wait(1s)
-  expect tab.count(css(".chalk, .advice")) == 0
+  expect tab.count(css(".chalk, .hint")) == 0
   tab.press("escape")
-  expect (offset(tab, ".chalk"), tab.texts(css(".advice"))) == before
+  expect (offset(tab, ".chalk"), tab.texts(css(".hint"))) == before
 }
 
 test "there's no planning in the clerk's turn, or once the case is closed" {
