@@ -43,7 +43,7 @@ pub table Pace | label: Str | speed: F64 {
 pub var pace = Pace.normal
 pub var is_paused = false
 
-pub live is_running = @application.status() == :open and @overlay is none and not @is_paused
+live is_running = @application.status() == :open and @overlay is none and not @is_paused
 pub live case = cases[@case_index]
 pub live application = @attempt.application
 pub live forms = @attempt.deal.paperwork.forms

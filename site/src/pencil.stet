@@ -32,7 +32,7 @@ pub live is_on_show = @is_planning or not (@sketch.items.is_empty() or game.is_d
 pub live is_planning = @moment is not none
 pub live can_plan = game.application.status() == :open and not game.is_demonstrating
 
-// So the clock is stopped, and the clerk makes no press either.
+// While planning, the clock is stopped, the clerk hasn't the stamp, and the moment is in range.
 tested claim if @is_planning {
   game.is_paused and @can_plan and @start <= (@moment else 0) <= @end
 }

@@ -31,9 +31,6 @@ pub fn Case.recipe(self) -> Recipe {
   Recipe { blanks, meetings: @meetings, layouts: @layouts, ink: @ink }
 }
 
-// How many presses the clerk takes, on any desk in the usual office.
-pub fn Case.par(self) -> Size { @meetings.size }
-
 const letters = "ABCDEFGH"
 
 pub fn letter(form: Size) -> Text { letters[form..form + 1] }

@@ -4,10 +4,10 @@ import ../rules/office { Office }
 import ../rules/office_time { cycle, hour }
 import ../rules/sheet { desk }
 
-test "every case is dealt at its par, and no sheet ever leaves the desk" {
+test "every deal has a press for each meeting and ink to spare, and no sheet leaves the desk" {
   number = each(1..=cases.size)
   (case, deal) = (cases[number - 1], deal_of(number, each(0..8)))
-  expect deal.plan.size == case.par() and deal.paperwork.ink > case.par()
+  expect deal.plan.size == case.meetings.size and deal.paperwork.ink > case.meetings.size
   for form in deal.paperwork.forms {
     for hours in 0..12 { expect desk.encloses(form.sheet.paper_at(hours * hour)) }
   }

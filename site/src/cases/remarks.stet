@@ -2,7 +2,6 @@
 import ../rules/application { Application, Entry }
 import ../rules/office { Strictness }
 import ../rules/office_time { hour }
-import ../rules/permit { Ruling }
 import ./case { letter }
 
 // Such as "A", "A and B" or "A, B and C".

@@ -1,5 +1,5 @@
 import ../rules/geometry { Point }
-import ../rules/permit { Mark }
+import ../rules/permit { Mark, Ruling }
 import ../rules/samples { press }
 
 fn entry(rulings: List<Ruling?>) -> Entry {

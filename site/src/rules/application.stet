@@ -1,12 +1,11 @@
-// One attempt at some paperwork: the permits that are held, and the record of every press.
-import ./layout { Field }
+// An application for some paperwork: the permits that are held, and the record of every press.
 import ./office_time { minute }
 import ./paperwork { Paperwork }
 import ./permit { Mark, Permit, Ruling, are_carried_out, are_fair, marks_of, permits_after }
 import ./regulations { are_allowed, ends_in_grant, is_canceling, is_held }
 import ./sheet { Press }
 
-// The stamp goes back to its pad after a press, so a double click doesn't cost twice the ink.
+// The stamp goes back to its pad after a press, so a quick second click costs no ink.
 pub const reinking_time = 30 * minute
 
 pub type Status = open | granted | out_of_ink

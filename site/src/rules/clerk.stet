@@ -10,7 +10,7 @@ import ./sheet { Press }
 import ./slips { is_sound, survives_slips }
 
 // The time that a person is given to move the stamp from one press to the next.
-pub const reaching_time = 90 * minute
+const reaching_time = 90 * minute
 
 // The presses that the clerk advises, and the room that it has checked at every one of them.
 pub data Advice { presses: List<Press>, room: Room }

@@ -313,7 +313,7 @@ test "a stricter office's plan suits an unsteady hand, and is never shorter than
   number = rng.below(cases.size) + 1
   case = cases[number - 1]
   deal = (Office(deal_of(number, seed)).at(strictness) else return).deal
-  expect case.par() <= deal.plan.size <= case.ink
+  expect case.meetings.size <= deal.plan.size <= case.ink
   for _ in 0..10 {
     var application = Application(deal.paperwork)
     for press in deal.plan { _ = application.stamp(unsteady(press, 12, edit rng)) }

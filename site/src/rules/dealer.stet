@@ -97,7 +97,7 @@ fn with_more_room(found: Deal) -> Deal {
   Deal.of(found.paperwork, plan) else found
 }
 
-// The forms have the very prerequisites and lifetimes that the page prints on them.
+// The forms have the very prerequisites and lifetimes that the recipe asks for.
 spec fn are_as_ordered(forms: [Form], recipe: Recipe) -> Bool {
   forms.size == recipe.blanks.size and every index, form in forms {
     form.needs == recipe.blanks[index].needs

@@ -1,4 +1,4 @@
-// The rules count time in office seconds. On the page, an office hour goes by in a real second.
+// The rules count time in office seconds. At the normal pace, an office hour is a real second.
 
 pub const minute = 60
 pub const hour = 60 * minute

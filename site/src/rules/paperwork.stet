@@ -17,7 +17,7 @@ pub fn Form.hours(self) -> Int {
 pub data Paperwork { forms: List<Form>, ink: Size } where is_in_order(forms)
 
 // There's at least one form, and each needs only forms that come before it.
-pub fn is_in_order(forms: [Form]) -> Bool {
+fn is_in_order(forms: [Form]) -> Bool {
   forms.size > 0 and every index, form in forms { form.needs.all(need => need < index) }
 }
 

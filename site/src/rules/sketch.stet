@@ -3,7 +3,7 @@ import ./office_time { hour, quarter }
 import ./room { leeway }
 import ./sheet { Press }
 
-pub const most_presses = 8
+const most_presses = 8
 const look_ahead = 36 * hour
 
 pub data Penciled { press: Press, is_used: Bool = false }

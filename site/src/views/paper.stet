@@ -10,7 +10,7 @@ import ./wrap { wrap }
 // The average width of a letter in a title.
 const letter_width = 25
 
-pub fn title_lines(title: Str, layout: Layout) -> List<Text> {
+fn title_lines(title: Str, layout: Layout) -> List<Text> {
   wrap(title, (layout.width - 50) / letter_width)
 }
 
