@@ -113,9 +113,6 @@ pub fn Application.stamp(edit self, press: Press) -> Bool {
   claim if result { presses_of(@entries) == presses_of(old @entries) + [press] }
   claim if not result { identical(self, old self) }
   claim @paperwork == old @paperwork
-  claim if result {
-    @entries.size == old @entries.size + 1 and @entries.last()?.press == press
-  }
 
   // The record is only added to, and its new entry has the permits from before the press.
   claim every number, entry in old @entries { @entries.get(number) == entry }

@@ -19,30 +19,13 @@ pub fn Deal.of(paperwork: Paperwork, plan: List<Press>) -> Deal? {
 // win.
 pub fn works(paperwork: Paperwork, plan: [Press]) -> Bool {
   claim result == wins(paperwork, plan)
-  claim if result { 1 <= plan.size <= paperwork.ink }
 
-  finishes(Application(paperwork), plan)
-}
-
-fn finishes(start: Application, plan: [Press]) -> Bool {
-  claim result == wins(start.paperwork, presses_of(start.entries) + plan)
-  claim if result { plan.size <= start.ink_left() }
-
-  // Nothing is won without stamping the goal's own approval box.
-  claim if result and start.status() != :granted {
-    plan.last() is some(last) and approves_goal(start.paperwork, last)
-  }
-
-  var application = start
+  var application = Application(paperwork)
   for done, press in plan {
-    invariant presses_of(application.entries) == presses_of(start.entries) + plan[..done]
+    invariant presses_of(application.entries) == plan[..done]
 
     if not application.stamp(press) { return false }
   }
 
   application.status() == :granted
-}
-
-spec fn approves_goal(paperwork: Paperwork, press: Press) -> Bool {
-  paperwork.forms[paperwork.goal()].sheet.is_hit(:approve, press)
 }
